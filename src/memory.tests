@@ -1,0 +1,20 @@
+test "a write changes just its own frame" {
+  var memory = Memory(3)
+  memory.write(1, [7; page_size])
+  expect memory.page(1) == [7; page_size]
+  expect memory.page(0) == zero_page and memory.page(2) == zero_page
+}
+
+test "a copy keeps its bytes when its source changes" {
+  var memory = Memory(3)
+  memory.write(0, [7; page_size])
+  memory.copy_page(0, 1)
+  memory.copy_page(2, 0)
+  expect memory.page(0) == zero_page and memory.page(1) == [7; page_size]
+}
+
+test "words are little-endian, and padded with zeros" {
+  page = page_of_words([1, 0x0302])
+  expect page[..11] == [1, 0, 0, 0, 0, 0, 0, 0, 2, 3, 0]
+  expect word_at(page, 1) == 0x0302 and word_at(page, 511) == 0
+}

@@ -1,0 +1,49 @@
+// Runs of neighboring frames, which is how people write sets of frames. The rest of the program
+// keeps such sets as bitmaps.
+import bitset { BitSet }
+import ./memory { Frame }
+
+// Both ends are included.
+pub data FrameRange { first: Frame, last: Frame } where first <= last
+
+pub FrameRange is Shown {
+  fn text(self) -> Text {
+    if @first == @last { "{@first}" } else { "{@first}-{@last}" }
+  }
+}
+
+// Reads a range such as "7", "16-31" or "0x10-0x1f".
+pub fn parse_range(text: Str) -> FrameRange? {
+  (start, end) = text.cut('-')
+  first = try parse_frame(start)
+  last = try parse_frame(end else start)
+  if first <= last { FrameRange { first, last } } else { none }
+}
+
+fn parse_frame(text: Str) -> Frame? {
+  number = if text.strip_prefix("0x") is some(hex) {
+    hex.parse_digits(16)
+  } else {
+    text.parse_digits(10)
+  }
+
+  Frame.of(try number)
+}
+
+pub fn bitmap_of(ranges: [FrameRange]) -> BitSet {
+  var bitmap = BitSet()
+  for range in ranges { _ = bitmap.add_range(range.first, range.last + 1) }
+  bitmap
+}
+
+// Joins frames that follow each other into ranges, and keeps their order.
+pub fn ranges_of(frames: [Frame]) -> List<FrameRange> {
+  var ranges = List<FrameRange>(), start = 0
+  for at, frame in frames {
+    if frames.get(at + 1) is some(next) and next == frame + 1 { continue }
+    ranges.push(FrameRange { first: frames[start], last: frame })
+    start = at + 1
+  }
+
+  ranges
+}

@@ -1,0 +1,32 @@
+expect parse_range("7") == FrameRange { first: 7, last: 7 }
+expect parse_range("0x10-31") == FrameRange { first: 16, last: 31 }
+expect parse_range("0-0x7ffffffff") == FrameRange { first: 0, last: (1 << 35) - 1 }
+
+test "what isn't a range is refused" {
+  text = each(
+    "",
+    "-",
+    "-1",
+    "1-",
+    "2-1",
+    "1-2-3",
+    "0x",
+    "ff",
+    " 1",
+    "+1",
+    "0x800000000",
+    "99999999999999999999",
+  )
+  expect parse_range(text) is none
+}
+
+test "a range reads back as it prints" (range: FrameRange) {
+  expect parse_range("{range}") == range
+}
+
+expect ranges_of([1, 2, 3, 5, 7, 8]).map(range => "{range}") == ["1-3", "5", "7-8"]
+
+test "ranges cover just the frames that they were made from" (frames: List<u8>) {
+  ranges = ranges_of(frames.map(frame => Frame(frame)))
+  expect bitmap_of(ranges).list() == BitSet.of(frames.map(frame => Size(frame))).list()
+}
