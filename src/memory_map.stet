@@ -1,0 +1,62 @@
+// The memory map, which says what the running laptop keeps in each frame.
+//
+// Each line has a range and a kind, as in "256-1023 used". The ranges have to follow each other
+// from frame 0, so that a forgotten line can't silently drop pages from the image.
+import bitset { BitSet }
+import ./memory { FrameCount }
+import ./ranges { FrameRange, bitmap_of, parse_range }
+
+pub table Kind | is_saved: Bool {
+  used         | true
+  reloadable   | false  // A clean copy of something on disk, which can be read again.
+  free         | false
+}
+
+pub data Region { frames: FrameRange, kind: Kind }
+pub type MemoryMap { pub readonly frame_count: FrameCount, pub readonly regions: List<Region> }
+
+pub type BadMap =
+  | empty
+  | malformed(line: Int)
+  | unknown_kind(line: Int)
+  | out_of_order(line: Int, expected: Int)
+
+pub BadMap is Shown {
+  fn text(self) -> LogLine {
+    match self {
+      :empty => "the map lists no frames"
+      :malformed(line) =>
+        "map line {line}: expected a range of frames below 2^35 and a kind, as in 0-255 used"
+      :unknown_kind(line) => "map line {line}: the kind must be used, reloadable or free"
+      :out_of_order(line, expected) => "map line {line}: the range must start at frame {expected}"
+    }
+  }
+}
+
+pub fn parse(text: Str) -> MemoryMap {
+  var regions = List<Region>(), next_frame = 0
+  for index, line in text.lines() {
+    words = line.cut('#').0.words().list()
+    if words.is_empty() { continue }
+    [range, name] = words else fail BadMap.malformed(index + 1)
+    frames = parse_range(range) else fail BadMap.malformed(index + 1)
+    kind = Kind.from_name(name) else fail BadMap.unknown_kind(index + 1)
+    if frames.first != next_frame { fail BadMap.out_of_order(index + 1, next_frame) }
+    regions.push(Region { frames, kind })
+    next_frame = frames.last + 1
+  }
+
+  if regions.is_empty() { fail BadMap.empty }
+  MemoryMap { frame_count: next_frame, regions }
+}
+
+pub fn MemoryMap.count(self, kind: Kind) -> Int {
+  @regions
+    .filter(region => region.kind == kind)
+    .sum(region => region.frames.last + 1 - region.frames.first)
+}
+
+// Returns the frames that belong in an image.
+pub fn MemoryMap.saved(self) -> BitSet {
+  bitmap_of(@regions.filter(region => region.kind.is_saved).map(region => region.frames))
+}

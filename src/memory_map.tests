@@ -1,0 +1,28 @@
+test "only used frames are saved" {
+  map = parse("# a laptop\n0-1 used\n\n2 free  # a gap\r\n3-0x5\treloadable\n6 used")
+  expect map.frame_count == 7 and map.saved().list() == [0, 1, 6]
+  expect map.count(:used) == 3 and map.count(:reloadable) == 3 and map.count(:free) == 1
+}
+
+test "matches a list of each frame's kind" (first: Kind, runs: List<(Kind, u8)>) {
+  var kinds: List<Kind> = [first], text = "0 {first.name}\n"
+  for (kind, extra) in runs {
+    text.add("{kinds.size}-{kinds.size + extra} {kind.name}\n")
+    kinds.grow_by(Int(extra) + 1, kind)
+  }
+
+  map = parse(text)
+  saved = map.saved()
+  expect map.frame_count == kinds.size and saved.count() == kinds.count(kind => kind is :used)
+  for frame, kind in kinds { expect saved.has(frame) == (kind is :used) }
+}
+
+test "a mistake is reported with its line" {
+  expect parse("# nothing") fails :empty
+  expect parse("\n0-3") fails :malformed(2)
+  expect parse("3-0 used") fails :malformed(1)
+  expect parse("0-3 dirty") fails :unknown_kind(1)
+  expect parse("1-3 used") fails :out_of_order(1, 0)
+  expect parse("0-3 used\n3-5 free") fails :out_of_order(2, 4)
+  expect parse("0-3 used\n5 free") fails :out_of_order(2, 4)
+}
