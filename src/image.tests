@@ -1,0 +1,92 @@
+import system { FakeDisk }
+import ./memory { max_frames }
+
+with Fs, Disk, FileInfo, FileControl = FakeDisk.new()
+
+fn sample_page(frame: Frame) -> Page { [u8.wrap(frame + 1); page_size] }
+
+fn encoded(frame_count: FrameCount, saved: [Size]) -> List<u8> {
+  var bytes = List<u8>()
+  _ = write(frame_count, BitSet.of(saved), sample_page, piece => bytes.extend(piece))
+  bytes
+}
+
+fn opened(bytes: [u8]) -> Image {
+  io.save("image", bytes)
+  open("image")
+}
+
+fn pages_in(bytes: [u8]) -> List<Page> {
+  var image = opened(bytes)
+  List.filled_by(image.saved.count(), _ => image.next_page())
+}
+
+// Returns an image with right checksums, whatever its header and bitmap say.
+fn forged(frame_count: u64, bitmap: u64) -> List<u8> {
+  var bytes = List<u8>(), checksum = u32(0)
+  write_section(
+    concat([magic, frame_count.le_bytes()]),
+    edit checksum,
+    piece => bytes.extend(piece),
+  )
+  write_section(bitmap.le_bytes(), edit checksum, piece => bytes.extend(piece))
+  bytes
+}
+
+test "the format, worked by hand" {
+  bytes = encoded(10, [1, 9])
+  expect bytes.size == 20 + 12 + 2 * 4100
+  expect bytes.starts_with("HIBSHUF1") and bytes[8..16] == [10, 0, 0, 0, 0, 0, 0, 0]
+  expect bytes[20..28] == [0b10, 0b10, 0, 0, 0, 0, 0, 0]
+  expect bytes[32..4128] == sample_page(1) and bytes[4132..8228] == sample_page(9)
+}
+
+test "an image reads back" (frames: List<u8>, unsaved_above: u8) {
+  saved = BitSet.of(frames.map(frame => Size(frame))).list()
+  frame_count = (saved.last() else 0) + 1 + unsaved_above
+  bytes = encoded(frame_count, saved)
+  image = opened(bytes)
+  expect image.frame_count == frame_count and image.saved.list() == saved
+  expect pages_in(bytes) == saved.map(frame => sample_page(frame))
+}
+
+test "a flipped bit is found in any byte" {
+  good = encoded(10, [4])
+  for at in 0..good.size {
+    var bytes = copy good
+    bytes[at] ^= u8(1) << (at % 8)
+    expected: Damage = match at {
+      0..=7 => :not_an_image
+      8..=19 => :bad_header
+      20..=31 => :bad_bitmap
+      else => :bad_page
+    }
+
+    found: Damage? = {
+      _ = pages_in(bytes)
+      none
+    } catch Damage(damage) {
+      damage
+    }
+
+    expect found == expected
+  }
+}
+
+test "pages that changed places are found" {
+  good = encoded(10, [1, 9])
+  expect pages_in(concat([good[..32], good[4132..], good[32..4132]])) fails Damage.bad_page
+}
+
+test "a wrong size is found before any page is read" {
+  good = encoded(10, [1, 9])
+  expect opened(good[..each(8, 19, 20, 31, 32, 4132, 8231)]) fails Damage.too_short
+  expect opened(good + [0]) fails Damage.too_long
+  expect opened([]) fails Damage.not_an_image
+}
+
+test "impossible numbers are refused even with right checksums" {
+  expect opened(forged(each(0, max_frames + 1, u64.max_value()), 0)) fails Damage.bad_header
+  expect opened(forged(max_frames, 0)) fails Damage.too_short
+  expect opened(forged(10, 1 << 10)) fails Damage.bad_bitmap
+}
