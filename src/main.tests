@@ -1,0 +1,73 @@
+import server/scenarios {
+  CommandResult, check_all_or_nothing, read_file_bytes, run_command, write_file,
+}
+
+const sample_map = "0-3 used\n4-9 reloadable\n10-11 used\n12-15 free\n"
+
+// Runs a test on a machine that has a map, its laptop's dump and an image of that.
+fn with_image(scene: fn()) {
+  scenarios.run(main, autostart: false, files: [("map", sample_map)], () => {
+    expect run_command("fill map -o ram").exit_code == 0
+    expect run_command("save map ram -o image").exit_code == 0
+    scene()
+  })
+}
+
+fn bytes_of(name: Str) -> List<u8> { read_file_bytes(name) else panic("the file should exist") }
+
+fn bad_input(message: Str) -> CommandResult {
+  CommandResult { exit_code: 2, stderr: "shuffle: {message}\n" }
+}
+
+test "a seed decides a dump's bytes" with scenarios {
+  with_image(() => {
+    expect run_command("fill map -o same --seed 1").exit_code == 0
+    expect run_command("fill map -o other --seed 2").exit_code == 0
+    expect bytes_of("ram").size == 16 * 4096
+    expect bytes_of("same") == bytes_of("ram") and bytes_of("other") != bytes_of("ram")
+  })
+}
+
+test "an image has the used pages and no others" with scenarios {
+  with_image(() => {
+    expect run_command("save map ram -o image").stdout == """
+      Memory                             16 pages      64 KiB
+        used                              6 pages      24 KiB
+        reloadable                        6 pages      24 KiB
+        free                              4 pages      16 KiB
+      Left out                           10 pages      40 KiB
+      Saved                               6 pages      24 KiB
+      The image takes 24,632 bytes, of which 8 are its bitmap.
+
+      """
+
+    (saved, ram) = (bytes_of("image"), bytes_of("ram"))
+    expect saved.size == 24_632
+    for index, frame in [0, 1, 2, 3, 10, 11] {
+      expect saved[32 + index * 4100..][..4096] == ram[frame * 4096..][..4096]
+    }
+  })
+}
+
+test "saving refuses bad input, and writes nothing" with scenarios {
+  with_image(() => {
+    write_file("gap", "0-3 used\n5-15 free")
+    write_file("small", "0 used")
+    expect run_command("save gap ram -o new")
+      == bad_input("map line 2: the range must start at frame 4")
+    expect run_command("save small ram -o new")
+      == bad_input("the dump has 65536 bytes, but the map describes 4096")
+    expect run_command("save map lost -o new") == bad_input("\"lost\": no such file or folder")
+    expect read_file_bytes("new") is none
+    for arguments in ["fill map -o map", "save map ram -o map", "save map ram -o ./ram"] {
+      expect run_command(arguments) == bad_input("--out would overwrite an input")
+    }
+  })
+}
+
+test "whatever fails, the image is the old one or the new one" with scenarios {
+  with_image(() => {
+    write_file("map", "0 used\n1-15 free")
+    check_all_or_nothing("save map ram -o image")
+  })
+}
