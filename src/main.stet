@@ -2,17 +2,22 @@ import cli
 import io
 import random
 import ./dump
-import ./image
+import ./image { Image }
 import ./memory { Page, words_per_page, zero_page }
 import ./memory_map
+import ./plan { Laptop, Plan }
+import ./ranges { RangeList }
 import ./report
 
+const no_room_code = 1
 const bad_input_code = 2
+const damaged_code = 3
 
 // Saves a simulated laptop's memory, and restores every page to its original frame.
 type Command =
   | fill(map: cli.File, Fill)                  // make up a laptop's memory, as a dump
   | save(map: cli.File, dump: cli.File, Save)  // write the used pages to an image
+  | plan(image: cli.File, Planning)            // report what restoring an image would take
 
 data Fill {
   out: cli.File,  // where to write the dump
@@ -23,16 +28,33 @@ data Save {
   out: cli.File,  // where to write the image
 }
 
+data Planning {
+  loader: RangeList,  // the frames that the loader occupies, as in 16-31,0x80-0xff
+  verbose: Bool,      // list the frames that the final copy uses
+}
+
 Command is cli.Cli
 Fill is cli.Cli { out as "-o --out DUMP" }
 Save is cli.Cli { out as "-o --out IMAGE" }
+Planning is cli.Cli { loader as "-l --loader RANGES", verbose as "-v --verbose" }
 
 type OutputIsInput {}
+type LoaderOutsideMemory { last_frame: Int }
 
 fn main() -> u8 {
   command = cli.read<Command>("shuffle") catch e { return cli.report(e) }
   run(command) catch e {
     return match e {
+      plan.NoRoom(room) => io.report(
+        no_room_code,
+        "shuffle: the image can't fit: it needs {room.needed} spare frames, and the laptop has {room.available}",
+      )
+      image.Damage(damage) =>
+        io.report(damaged_code, "shuffle: can't use the image: {damage.message}")
+      LoaderOutsideMemory(outside) => io.report(
+        bad_input_code,
+        "shuffle: --loader goes past the laptop's last frame, which is {outside.last_frame}",
+      )
       memory_map.BadMap(problem) => io.report(bad_input_code, "shuffle: {problem}")
       dump.WrongSize(size) => io.report(
         bad_input_code,
@@ -50,6 +72,9 @@ fn run(command: Command) {
   match command {
     :fill(map, options) => fill(map.path(), options.seed, options.out.path())
     :save(map, dump_file, options) => save(map.path(), dump_file.path(), options.out.path())
+    :plan(image_file, options) => {
+      _ = report_and_plan(image.open(image_file.path()), options.loader, options.verbose)
+    }
   }
 }
 
@@ -79,6 +104,25 @@ fn save(map_path: Path, dump_path: Path, out: Path) {
   })
 
   io.write_stdout(report.of_image(map, saved.count()))
+}
+
+// The report comes first, so that a refusal shows where the memory would have gone.
+fn report_and_plan(source: Image, loader: RangeList, verbose: Bool) -> Plan {
+  last_frame = source.frame_count - 1
+  if loader.ranges.any(range => range.last > last_frame) { fail LoaderOutsideMemory { last_frame } }
+  laptop = Laptop {
+    frame_count: source.frame_count,
+    saved: source.saved,
+    loader: ranges.bitmap_of(loader.ranges),
+  }
+
+  io.write_stdout(report.of_cost(laptop))
+  planned = Plan(laptop)
+  if verbose and planned.final_copy is some(final_copy) {
+    io.write_stdout(report.of_frames(final_copy))
+  }
+
+  planned
 }
 
 fn refuse_overwrite(input: Path, out: Path) {

@@ -71,3 +71,55 @@ test "whatever fails, the image is the old one or the new one" with scenarios {
     check_all_or_nothing("save map ram -o image")
   })
 }
+
+test "a plan shows the extra copies, the spare memory and its frames" with scenarios {
+  with_image(() => {
+    expect run_command("plan image --loader 10,2-4,0x3 -v") == CommandResult {
+      stdout: """
+        Memory                             16 pages      64 KiB
+        Loader                              4 pages      16 KiB
+        Saved                               6 pages      24 KiB
+          straight home                     3 pages      12 KiB
+          extra copies                      3 pages      12 KiB
+        Spare memory needed                 8 pages      32 KiB
+          waiting pages                     3 pages      12 KiB
+          copy list                         1 page        4 KiB
+          page tables                       3 pages      12 KiB
+          copy code                         1 page        4 KiB
+        Spare memory available              9 pages      36 KiB
+        Each bitmap takes 8 bytes.
+        Copy code:   5
+        Page tables: 6-8
+        Copy list:   9
+        Final copy, from waiting frames to homes:
+          12-13 -> 2-3
+          14 -> 10
+
+        """,
+    }
+  })
+}
+
+test "an image that can't fit is refused, after its report" with scenarios {
+  with_image(() => {
+    expect run_command("plan image --loader 0-4").exit_code == 0
+    refusal = run_command("plan image --loader 0-5")
+    expect refusal.exit_code == 1 and refusal.stdout.contains("Spare memory needed")
+    expect refusal.stderr
+      == "shuffle: the image can't fit: it needs 9 spare frames, and the laptop has 8\n"
+  })
+}
+
+test "planning refuses a bad loader, and a file that's no image" with scenarios {
+  with_image(() => {
+    expect run_command("plan image --loader 15").exit_code == 0
+    expect run_command("plan image --loader 15-16")
+      == bad_input("--loader goes past the laptop's last frame, which is 15")
+    mistyped = run_command("plan image --loader 1,")
+    expect mistyped.exit_code == 2 and mistyped.stderr.contains("must be ranges of frames")
+    expect run_command("plan ram --loader 0") == CommandResult {
+      exit_code: 3,
+      stderr: "shuffle: can't use the image: it isn't a hibernation image\n",
+    }
+  })
+}

@@ -30,6 +30,23 @@ fn parse_frame(text: Str) -> Frame? {
   Frame.of(try number)
 }
 
+// Ranges with commas between them. They may come in any order, and overlap.
+pub data RangeList { ranges: List<FrameRange> } where ranges.size > 0
+
+pub RangeList is Shown {
+  fn text(self) -> Text { @ranges.map(range => "{range}").join(",") }
+}
+
+pub RangeList is FromText {
+  misfit = "must be ranges of frames, as in 16-31,0x80-0xff"
+
+  fn read(text: Str) -> RangeList? {
+    var ranges = List<FrameRange>()
+    for part in text.split(',') { ranges.push(try parse_range(part)) }
+    RangeList { ranges }
+  }
+}
+
 pub fn bitmap_of(ranges: [FrameRange]) -> BitSet {
   var bitmap = BitSet()
   for range in ranges { _ = bitmap.add_range(range.first, range.last + 1) }

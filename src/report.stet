@@ -1,7 +1,10 @@
 // The text that the commands print.
+import ./final_copy { FinalCopy }
 import ./image
-import ./memory { page_size }
+import ./memory { Frame, page_size }
 import ./memory_map { MemoryMap }
+import ./plan { Laptop }
+import ./ranges { FrameRange, RangeList, ranges_of }
 
 pub fn of_map(map: MemoryMap) -> Text {
   row("Memory", map.frame_count)
@@ -18,6 +21,51 @@ pub fn of_image(map: MemoryMap, page_count: Size) -> Text {
     + row("Saved", page_count)
     + "The image takes {file_size} bytes, of which {bitmap_size} are its bitmap.\n"
 }
+
+// Says what restoring would cost, whether or not it fits.
+pub fn of_cost(laptop: Laptop) -> Text {
+  spare = laptop.spare_needed()
+  page_count = laptop.saved.count()
+  row("Memory", laptop.frame_count)
+    + row("Loader", laptop.loader.count())
+    + row("Saved", page_count)
+    + row("  straight home", page_count - spare.waiting)
+    + row("  extra copies", spare.waiting)
+    + row("Spare memory needed", spare.total())
+    + row("  waiting pages", spare.waiting)
+    + row("  copy list", spare.list)
+    + row("  page tables", spare.tables)
+    + row("  copy code", spare.code)
+    + row("Spare memory available", laptop.safe().count())
+    + "Each bitmap takes {image.bitmap_size(laptop.frame_count).with_commas()} bytes.\n"
+}
+
+// Names the frames that a final copy uses. Moves share a line if they're neighbors at both ends.
+pub fn of_frames(final_copy: FinalCopy) -> Text {
+  var text = "Copy code:   {final_copy.code}\n"
+  text.add("Page tables: {frames_text(final_copy.tables)}\n")
+  text.add("Copy list:   {frames_text(final_copy.list)}\n")
+  text.add("Final copy, from waiting frames to homes:\n")
+
+  moves = final_copy.moves
+  var start = 0
+  for at, move in moves {
+    if moves.get(at + 1) is some(next)
+        and next.waiting == move.waiting + 1
+        and next.home == move.home + 1 {
+      continue
+    }
+
+    waiting = FrameRange { first: moves[start].waiting, last: move.waiting }
+    homes = FrameRange { first: moves[start].home, last: move.home }
+    text.add("  {waiting} -> {homes}\n")
+    start = at + 1
+  }
+
+  text
+}
+
+fn frames_text(frames: [Frame]) -> Text { RangeList { ranges: ranges_of(frames) }.text() }
 
 fn row(label: Str, pages: Int) -> Text {
   unit = if pages == 1 { "page " } else { "pages" }
