@@ -8,6 +8,7 @@ import ./memory_map
 import ./plan { Laptop, Plan }
 import ./ranges { RangeList }
 import ./report
+import ./restore as restoration
 
 const no_room_code = 1
 const bad_input_code = 2
@@ -18,6 +19,7 @@ type Command =
   | fill(map: cli.File, Fill)                  // make up a laptop's memory, as a dump
   | save(map: cli.File, dump: cli.File, Save)  // write the used pages to an image
   | plan(image: cli.File, Planning)            // report what restoring an image would take
+  | restore(image: cli.File, Restoring)        // return every saved page to its frame
 
 data Fill {
   out: cli.File,  // where to write the dump
@@ -33,10 +35,20 @@ data Planning {
   verbose: Bool,      // list the frames that the final copy uses
 }
 
+data Restoring {
+  loader: RangeList,  // the frames that the loader occupies, as in 16-31,0x80-0xff
+  verbose: Bool,      // list the frames that the final copy uses
+  out: cli.File?,     // where to write a dump of the restored memory
+}
+
 Command is cli.Cli
 Fill is cli.Cli { out as "-o --out DUMP" }
 Save is cli.Cli { out as "-o --out IMAGE" }
 Planning is cli.Cli { loader as "-l --loader RANGES", verbose as "-v --verbose" }
+
+Restoring is cli.Cli {
+  loader as "-l --loader RANGES", verbose as "-v --verbose", out as "-o --out DUMP"
+}
 
 type OutputIsInput {}
 type LoaderOutsideMemory { last_frame: Int }
@@ -75,6 +87,8 @@ fn run(command: Command) {
     :plan(image_file, options) => {
       _ = report_and_plan(image.open(image_file.path()), options.loader, options.verbose)
     }
+    :restore(image_file, options) =>
+      restore(image_file.path(), options.loader, options.verbose, options.out?.path())
   }
 }
 
@@ -104,6 +118,26 @@ fn save(map_path: Path, dump_path: Path, out: Path) {
   })
 
   io.write_stdout(report.of_image(map, saved.count()))
+}
+
+fn restore(image_path: Path, loader: RangeList, verbose: Bool, out: Path?) {
+  if out is some(path) { refuse_overwrite(image_path, path) }
+  var source = image.open(image_path)
+  planned = report_and_plan(source, loader, verbose)
+  var memory = restoration.wake(planned.laptop)
+  restoration.restore(edit memory, planned, _ => source.next_page())
+
+  // Hibernating again has to give the same image.
+  checksum = image.write(source.frame_count, source.saved, frame => memory.page(frame), _ => {})
+  if checksum != source.checksum() { panic("the restored pages differ from the image's") }
+
+  if out is some(path) {
+    dump.save(path, source.frame_count, frame => memory.page(frame))
+  }
+
+  io.write_stdout(
+    "Restored. Every saved page is in its original frame, and the checksum matches.\n"
+  )
 }
 
 // The report comes first, so that a refusal shows where the memory would have gone.

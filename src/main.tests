@@ -103,6 +103,7 @@ test "a plan shows the extra copies, the spare memory and its frames" with scena
 test "an image that can't fit is refused, after its report" with scenarios {
   with_image(() => {
     expect run_command("plan image --loader 0-4").exit_code == 0
+    expect run_command("plan image --loader 10-15").exit_code == 1
     refusal = run_command("plan image --loader 0-5")
     expect refusal.exit_code == 1 and refusal.stdout.contains("Spare memory needed")
     expect refusal.stderr
@@ -121,5 +122,45 @@ test "planning refuses a bad loader, and a file that's no image" with scenarios 
       exit_code: 3,
       stderr: "shuffle: can't use the image: it isn't a hibernation image\n",
     }
+  })
+}
+
+test "every used page comes back, wherever the loader is" with scenarios {
+  loader = each("0", "0-4", "2-4,10", "10-14", "4-9,12-15")
+  with_image(() => {
+    planned = run_command("plan image --loader {loader} -v").stdout
+    expect run_command("restore image --loader {loader} -v -o woken") == CommandResult {
+      stdout: "{planned}Restored. Every saved page is in its original frame, and the checksum matches.\n",
+    }
+
+    (woken, ram) = (bytes_of("woken"), bytes_of("ram"))
+    expect woken.size == ram.size
+    for frame in [0, 1, 2, 3, 10, 11] {
+      expect woken[frame * 4096..][..4096] == ram[frame * 4096..][..4096]
+    }
+  })
+}
+
+test "an image with no pages is restored" with scenarios {
+  with_image(() => {
+    write_file("map", "0-15 free")
+    expect run_command("save map ram -o image").exit_code == 0
+    expect run_command("restore image --loader 0-15").exit_code == 0
+  })
+}
+
+test "a refused restoration writes nothing, and lack of room is found first" with scenarios {
+  with_image(() => {
+    expect run_command("restore image --loader 0 -o image")
+      == bad_input("--out would overwrite an input")
+
+    var damaged = bytes_of("image")
+    damaged[32] ^= 1
+    write_file("image", damaged)
+    expect run_command("restore image --loader 0-5 -o woken").exit_code == 1
+    refusal = run_command("restore image --loader 0 -o woken")
+    expect refusal.exit_code == 3
+    expect refusal.stderr == "shuffle: can't use the image: one of its pages is damaged\n"
+    expect read_file_bytes("woken") is none
   })
 }
