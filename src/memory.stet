@@ -12,23 +12,55 @@ pub type Page = [u8; page_size]
 
 pub const zero_page: Page = [0; page_size]
 
+pub spec fn are_distinct(frames: [Frame]) -> Bool {
+  every later in 0..frames.size {
+    every earlier in 0..later { frames[earlier] != frames[later] }
+  }
+}
+
 // A frame that was never written reads as zeros and takes only a pointer's room, so the laptop can
 // have more memory than the machine that simulates it.
 pub type Memory { frames: List<Box<Page>?> }
 
 pub fn Memory.new(frame_count: FrameCount) -> Memory {
+  claim result.frame_count() == frame_count
+
   Memory { frames: List.filled(frame_count, none) }
 }
 
 pub fn Memory.frame_count(self) -> Size { @frames.size }
 
+// What a frame holds.
+pub spec fn Memory.at(self, frame: Int) -> Page {
+  opaque
+  if 0 <= frame < @frames.size and @frames[frame] is some(page) { page.value } else { zero_page }
+}
+
+// True if this is `before` with a page put in one frame.
+pub spec fn Memory.is_after_write(self, before: Memory, frame: Int, page: Page) -> Bool {
+  @frame_count() == before.frame_count() and @at(frame) == page and every other: Int {
+    if other != frame { @at(other) == before.at(other) }
+  }
+}
+
 pub fn Memory.page(self, frame: Frame) -> read Page {
+  require frame < @frame_count()
+  claim result == @at(frame)
+
   if @frames[frame] is some(page) { page.value } else { zero_page }
 }
 
-pub fn Memory.write(edit self, frame: Frame, page: Page) { @frames[frame] = Box.of(page) }
+pub fn Memory.write(edit self, frame: Frame, page: Page) {
+  require frame < @frame_count()
+  claim @is_after_write(old self, frame, page)
+
+  @frames[frame] = Box.of(page)
+}
 
 pub fn Memory.copy_page(edit self, source: Frame, target: Frame) {
+  require source < @frame_count(), target < @frame_count()
+  claim @is_after_write(old self, target, (old self).at(source))
+
   @frames[target] = @frames[source]
 }
 
@@ -38,8 +70,14 @@ pub fn word_at(page: Page, slot: Int) -> u64 { page.load_le64(8 * slot) }
 // Returns a page that starts with these words, and has zeros after them.
 pub fn page_of_words(words: [u64]) -> Page {
   require words.size <= words_per_page
+  claim every slot in 0..words.size { word_at(result, slot) == words[slot] }
 
   var page = zero_page
-  for slot, word in words { page.store_le64(8 * slot, word) }
+  for slot, word in words {
+    invariant every done in 0..slot { word_at(page, done) == words[done] }
+
+    page.store_le64(8 * slot, word)
+  }
+
   page
 }

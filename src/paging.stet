@@ -3,7 +3,9 @@
 // They map all of memory from `base_address` on, in 2 MiB pages, so the lowest level isn't needed.
 // A list of table frames has the root (PML4) first, then a pointer table (PDPT) for each 512 GiB,
 // and then a directory (PD) for each GiB.
-import ./memory { Frame, FrameCount, Memory, page_of_words, page_size, word_at }
+import ./memory {
+  Frame, FrameCount, Memory, Page, are_distinct, max_frames, page_of_words, page_size, word_at,
+}
 
 const base_address: u64 = 0xffff_8000_0000_0000
 const first_root_slot = 256  // The root's entry for `base_address`.
@@ -30,15 +32,52 @@ fn directory_count(frame_count: FrameCount) -> Int {
   frame_count.ceil_div(entries_per_table * frames_per_huge_page)
 }
 
+// True if memory has complete tables in these frames.
+pub spec fn has_tables(memory: Memory, tables: [Frame]) -> Bool {
+  1 <= memory.frame_count() <= max_frames
+    and tables.size == table_count(memory.frame_count())
+    and every index, frame in tables {
+      frame < memory.frame_count()
+        and is_table(memory.at(frame), tables, memory.frame_count(), index)
+    }
+}
+
+spec fn is_table(page: Page, tables: [Frame], frame_count: FrameCount, index: Int) -> Bool {
+  opaque
+  every slot in 0..entries_per_table {
+    word_at(page, slot) == entry(tables, frame_count, index, slot)
+  }
+}
+
 // Builds the tables in the given frames.
 pub fn write_tables(edit memory: Memory, tables: [Frame]) {
   require tables.size == table_count(memory.frame_count())
+  claim if are_distinct(tables) { has_tables(memory, tables) }
+  claim memory.frame_count() == (old memory).frame_count()
+  claim every frame: Frame {
+    tables.has(frame) or memory.at(frame) == (old memory).at(frame)
+  }
 
   frame_count = memory.frame_count()
   for index, frame in tables {
-    entries = List.filled_by(entries_per_table, slot => entry(tables, frame_count, index, slot))
-    memory.write(frame, page_of_words(entries))
+    invariant memory.frame_count() == frame_count
+    invariant if are_distinct(tables) {
+      every done in 0..index { is_table(memory.at(tables[done]), tables, frame_count, done) }
+    }
+
+    invariant every other: Frame {
+      tables.has(other) or memory.at(other) == (old memory).at(other)
+    }
+
+    memory.write(frame, table_page(tables, frame_count, index))
   }
+}
+
+fn table_page(tables: [Frame], frame_count: FrameCount, index: Size) -> Page {
+  require index < tables.size, tables.size == table_count(frame_count)
+  claim is_table(result, tables, frame_count, index)
+
+  page_of_words(List.filled_by(entries_per_table, slot => entry(tables, frame_count, index, slot)))
 }
 
 // Returns what belongs in one slot of `tables[index]`, which is 0 if the slot maps nothing.
@@ -81,3 +120,41 @@ fn slot_of(address: u64, lowest_bit: Int) -> Int {
 
 fn target_of(word: u64) -> Size { Size((word & address_bits) / page_size) }
 fn has_flags(word: u64, flags: u64) -> Bool { word & flags == flags }
+
+// The tables lead from every frame's address to that frame, in a laptop of any size.
+pub proof fn tables_map(memory: Memory, tables: [Frame], frame: Frame) {
+  require has_tables(memory, tables), frame < memory.frame_count()
+  claim translate(memory, tables[0], address_of(frame)) == frame
+
+  frame_count = memory.frame_count()
+  address = address_of(frame)
+  huge_page = frame / 512
+  gib = huge_page / 512
+  pointer_table = 1 + gib / 512
+  directory = 1 + pointer_table_count(frame_count) + gib
+  prove slot_of(address, 39) == first_root_slot + gib / 512
+  prove slot_of(address, 30) == gib % 512
+  prove slot_of(address, 21) == huge_page % 512
+  prove slot_of(address, 12) == frame % 512
+  prove gib < directory_count(frame_count)
+  prove pointer_table <= pointer_table_count(frame_count)
+  entry_reads_back(tables[pointer_table])
+  entry_reads_back(tables[directory])
+  entry_reads_back(huge_page * 512)
+  prove is_table(memory.at(tables[0]), tables, frame_count, 0)
+  prove is_table(memory.at(tables[pointer_table]), tables, frame_count, pointer_table)
+  prove is_table(memory.at(tables[directory]), tables, frame_count, directory)
+  prove word_at(memory.at(tables[0]), slot_of(address, 39)) == table_entry(tables[pointer_table])
+  prove word_at(memory.at(tables[pointer_table]), slot_of(address, 30))
+    == table_entry(tables[directory])
+  prove word_at(memory.at(tables[directory]), slot_of(address, 21))
+    == huge_page_entry(huge_page * 512)
+}
+
+proof fn entry_reads_back(frame: Frame) {
+  claim target_of(table_entry(frame)) == frame
+    and target_of(huge_page_entry(frame)) == frame by bits
+  claim has_flags(table_entry(frame), present | writable) by bits
+  claim has_flags(huge_page_entry(frame), present | writable)
+    and has_flags(huge_page_entry(frame), huge) by bits
+}
