@@ -6,7 +6,7 @@
 //   word 0    the virtual address of the next page of the list, or 0
 //   word 1    the number of moves in this page, which is at most 255
 //   the rest  two virtual addresses for each move: where the page waits, and its home
-import ./memory { Frame, Memory, page_of_words, word_at, words_per_page }
+import ./memory { Frame, Memory, FrameCount, are_distinct, page_of_words, word_at, words_per_page }
 import ./paging { address_of }
 
 const next_slot = 0
@@ -21,6 +21,37 @@ pub data Move { waiting: Frame, home: Frame }
 
 // Says which frames hold each part of a final copy.
 pub data FinalCopy { code: Frame, tables: List<Frame>, list: List<Frame>, moves: List<Move> }
+
+// True if the frame holds the copy's code, one of its tables or a part of its list.
+pub spec fn FinalCopy.runs_from(self, frame: Frame) -> Bool {
+  frame == @code or @tables.has(frame) or @list.has(frame)
+}
+
+// True if every part has the frames that it needs, inside memory, and shares none of them.
+pub spec fn FinalCopy.is_sound(self, frame_count: FrameCount) -> Bool {
+  @tables.size == paging.table_count(frame_count)
+    and @list.size == list_page_count(@moves.size)
+    and are_distinct(@tables)
+    and are_distinct(@list)
+    and @code < frame_count
+    and (every frame in @tables { frame < frame_count and frame != @code })
+    and (every frame in @list {
+      frame < frame_count and frame != @code and not @tables.has(frame)
+    })
+    and (every move in @moves { move.waiting < frame_count and not @runs_from(move.waiting) })
+    and (every move in @moves { move.home < frame_count and not @runs_from(move.home) })
+    and are_independent(@moves)
+}
+
+// True if no two moves share a frame, and they're in order.
+pub spec fn are_independent(moves: [Move]) -> Bool {
+  every at, move in moves {
+    every other_at, other in moves {
+      move.home != other.waiting
+        and if at < other_at { move.home < other.home and move.waiting < other.waiting }
+    }
+  }
+}
 
 pub data Registers { root_table: Frame, code_address: u64, list_address: u64 }
 

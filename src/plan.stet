@@ -11,16 +11,34 @@ import ./paging { table_count }
 pub data Laptop { frame_count: FrameCount, saved: BitSet, loader: BitSet }
   where saved.first_from(frame_count) is none and loader.first_from(frame_count) is none
 
+pub spec fn Laptop.is_blocked(self, frame: Int) -> Bool { @saved.has(frame) and @loader.has(frame) }
+
+pub spec fn Laptop.is_safe(self, frame: Int) -> Bool {
+  0 <= frame < @frame_count and not @saved.has(frame) and not @loader.has(frame)
+}
+
 pub fn Laptop.blocked(self) -> BitSet {
+  claim every frame: Int { result.has(frame) == @is_blocked(frame) }
+
   var blocked = copy @saved
   blocked.retain_all(@loader)
   blocked
 }
 
 pub fn Laptop.safe(self) -> BitSet {
+  claim every frame: Int { result.has(frame) == @is_safe(frame) }
+
   var taken = copy @saved
   taken.add_all(@loader)
   taken.complement(@frame_count)
+}
+
+// An image fits if no page is blocked, or if there's a safe frame for each blocked page, for each
+// 255 moves in the list, for each table and for the code.
+pub spec fn Laptop.has_room(self) -> Bool {
+  blocked = range_list(0, @frame_count).count(frame => @is_blocked(frame))
+  safe = range_list(0, @frame_count).count(frame => @is_safe(frame))
+  blocked == 0 or safe >= blocked + (blocked + 254) / 255 + table_count(@frame_count) + 1
 }
 
 // The number of safe frames that a restoration needs for each purpose.
@@ -28,29 +46,52 @@ pub data Spare { code: Size = 0, tables: Size = 0, list: Size = 0, waiting: Size
 
 pub fn Spare.total(self) -> Int { @code + @tables + @list + @waiting }
 
-pub fn Laptop.spare_needed(self) -> Spare {
-  waiting = @blocked().count()
+pub fn spare_needed(frame_count: FrameCount, waiting: Size) -> Spare {
   if waiting == 0 { return Spare {} }
-  Spare { code: 1, tables: table_count(@frame_count), list: list_page_count(waiting), waiting }
+  Spare { code: 1, tables: table_count(frame_count), list: list_page_count(waiting), waiting }
 }
 
 pub data NoRoom { needed: Int, available: Int }
 
 // There's no final copy if no page is blocked.
 pub type Plan { pub readonly laptop: Laptop, pub readonly final_copy: FinalCopy? }
+  claim if @final_copy is none {
+    every frame: Frame { not @laptop.is_blocked(frame) }
+  }
+  claim if @final_copy is some(planned) { planned.is_sound(@laptop.frame_count) }
+  claim if @final_copy is some(planned) { is_in_safe_frames(planned, @laptop) }
+  claim if @final_copy is some(planned) { moves_the_blocked_pages(planned, @laptop) }
+
+pub spec fn is_in_safe_frames(planned: FinalCopy, laptop: Laptop) -> Bool {
+  (every frame: Frame {
+    if planned.runs_from(frame) { laptop.is_safe(frame) }
+  }) and every move in planned.moves { laptop.is_safe(move.waiting) }
+}
+
+pub spec fn moves_the_blocked_pages(planned: FinalCopy, laptop: Laptop) -> Bool {
+  (every move in planned.moves { laptop.is_blocked(move.home) }) and every frame: Frame {
+    if laptop.is_blocked(frame) {
+      any move in planned.moves { move.home == frame }
+    }
+  }
+}
 
 // Hands out the lowest safe frames: to the code, the tables, the list and the waiting pages.
 pub fn Plan.new(laptop: Laptop) -> Plan {
-  spare = laptop.spare_needed()
-  if spare.waiting == 0 { return Plan { laptop, final_copy: none } }
-  frames = lowest(laptop.safe(), spare.total())
+  claim succeeds == laptop.has_room()
+  claim if succeeds { identical(result.laptop, laptop) }
+  claim never panics
+
+  homes = lowest(laptop.blocked(), laptop.frame_count, laptop.frame_count)
+  if homes.is_empty() { return Plan { laptop, final_copy: none } }
+  spare = spare_needed(laptop.frame_count, homes.size)
+  frames = lowest(laptop.safe(), laptop.frame_count, spare.total())
   if frames.size < spare.total() {
     fail NoRoom { needed: spare.total(), available: frames.size }
   }
 
   list_start = spare.code + spare.tables
   waiting_start = list_start + spare.list
-  homes = lowest(laptop.blocked(), spare.waiting)
   final_copy = FinalCopy {
     code: frames[0],
     tables: frames[spare.code..list_start],
@@ -61,19 +102,64 @@ pub fn Plan.new(laptop: Laptop) -> Plan {
     }),
   }
 
+  prove every at, home in homes { final_copy.moves[at].home == home }
   Plan { laptop, final_copy }
 }
 
 // Returns a bitmap's lowest frames in order, or all of them if it has fewer than `wanted`.
-fn lowest(bitmap: BitSet, wanted: Int) -> List<Frame> {
+fn lowest(bitmap: BitSet, frame_count: FrameCount, wanted: Size) -> List<Frame> {
+  proved require every frame: Int {
+    if bitmap.has(frame) { frame < frame_count }
+  }
+
+  claim result.size == min(wanted, count_below(bitmap, frame_count))
+  claim every frame in result { bitmap.has(frame) }
+  claim is_ascending(result)
+  claim if result.size == count_below(bitmap, frame_count) {
+    every frame: Frame {
+      if bitmap.has(frame) { result.has(frame) }
+    }
+  }
+
   var frames = List<Frame>(), next = 0
-  while frames.size < wanted {
-    frame = bitmap.first_from(next) else break
+  while bitmap.first_from(next) is some(frame) {
+    invariant 0 <= next <= frame_count and frames.size <= wanted
+    invariant frames.size == count_below(bitmap, next) and is_ascending(frames)
+    invariant every found in frames { found < next and bitmap.has(found) }
+    invariant every other: Frame {
+      if other < next and bitmap.has(other) { frames.has(other) }
+    }
+
+    proof count_grows(bitmap, next, frame)
+    proof count_grows(bitmap, frame + 1, frame_count)
+    prove count_below(bitmap, frame + 1) == frames.size + 1
+    if frames.size == wanted { return frames }
     frames.push(frame)
     next = frame + 1
   }
 
+  proof count_grows(bitmap, next, frame_count)
   frames
+}
+
+spec fn is_ascending(frames: [Frame]) -> Bool {
+  every later in 0..frames.size {
+    every earlier in 0..later { frames[earlier] < frames[later] }
+  }
+}
+
+spec fn count_below(bitmap: BitSet, end: Size) -> Int {
+  range_list(0, end).count(frame => bitmap.has(frame))
+}
+
+proof fn count_grows(bitmap: BitSet, start: Size, end: Size) {
+  require start <= end
+  claim count_below(bitmap, start) <= count_below(bitmap, end)
+  claim if every frame in start..end { not bitmap.has(frame) } {
+    count_below(bitmap, start) == count_below(bitmap, end)
+  }
+
+  if start < end { count_grows(bitmap, start, end - 1) }
 }
 
 // Returns the frame that a saved page is read into.

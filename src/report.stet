@@ -24,7 +24,7 @@ pub fn of_image(map: MemoryMap, page_count: Size) -> Text {
 
 // Says what restoring would cost, whether or not it fits.
 pub fn of_cost(laptop: Laptop) -> Text {
-  spare = laptop.spare_needed()
+  spare = plan.spare_needed(laptop.frame_count, laptop.blocked().count())
   page_count = laptop.saved.count()
   row("Memory", laptop.frame_count)
     + row("Loader", laptop.loader.count())
