@@ -34,7 +34,7 @@ test "pages go home and nothing else changes, wherever the list's pages end" {
   final_copy = sample(move_count)
   before = installed(final_copy)
   var memory = copy before
-  run(edit memory, final_copy.registers())
+  run(edit memory, final_copy.registers(), proof_only(final_copy))
   for frame in 0..2000 {
     is_home = 100 <= frame < 100 + move_count
     expect memory.page(frame) == if is_home { numbered_page(frame) } else { before.page(frame) }
@@ -45,9 +45,10 @@ test "pages go home and nothing else changes, wherever the list's pages end" {
 test "a copy over its own code, tables or list crashes" {
   var final_copy = sample(2)
   final_copy.moves[0].home = each(0, 1, 2, 3, 9)
+  planned: ProofOnly<FinalCopy> = proof_only(final_copy)
   sim.allow_panics(1)
   expect tasks.isolated(() => {
     var memory = installed(final_copy)
-    run(edit memory, final_copy.registers())
+    run(edit memory, final_copy.registers(), planned)
   }) fails tasks.StopReport { reason: :panic, .. }
 }

@@ -20,7 +20,7 @@ pub spec fn are_distinct(frames: [Frame]) -> Bool {
 
 // A frame that was never written reads as zeros and takes only a pointer's room, so the laptop can
 // have more memory than the machine that simulates it.
-pub type Memory { frames: List<Box<Page>?> }
+pub type Memory { frames: List<Box<Page>?> } where 1 <= frames.size <= max_frames
 
 pub fn Memory.new(frame_count: FrameCount) -> Memory {
   claim result.frame_count() == frame_count
@@ -28,7 +28,7 @@ pub fn Memory.new(frame_count: FrameCount) -> Memory {
   Memory { frames: List.filled(frame_count, none) }
 }
 
-pub fn Memory.frame_count(self) -> Size { @frames.size }
+pub fn Memory.frame_count(self) -> FrameCount { @frames.size }
 
 // What a frame holds.
 pub spec fn Memory.at(self, frame: Int) -> Page {
@@ -65,7 +65,11 @@ pub fn Memory.copy_page(edit self, source: Frame, target: Frame) {
 }
 
 // Returns one of the little-endian 64-bit words that a page consists of.
-pub fn word_at(page: Page, slot: Int) -> u64 { page.load_le64(8 * slot) }
+pub fn word_at(page: Page, slot: Int) -> u64 {
+  require 0 <= slot < words_per_page
+
+  page.load_le64(8 * slot)
+}
 
 // Returns a page that starts with these words, and has zeros after them.
 pub fn page_of_words(words: [u64]) -> Page {

@@ -3,9 +3,7 @@
 // They map all of memory from `base_address` on, in 2 MiB pages, so the lowest level isn't needed.
 // A list of table frames has the root (PML4) first, then a pointer table (PDPT) for each 512 GiB,
 // and then a directory (PD) for each GiB.
-import ./memory {
-  Frame, FrameCount, Memory, Page, are_distinct, max_frames, page_of_words, page_size, word_at,
-}
+import ./memory { Frame, FrameCount, Memory, Page, are_distinct, page_of_words, page_size, word_at }
 
 const base_address: u64 = 0xffff_8000_0000_0000
 const first_root_slot = 256  // The root's entry for `base_address`.
@@ -34,12 +32,9 @@ fn directory_count(frame_count: FrameCount) -> Int {
 
 // True if memory has complete tables in these frames.
 pub spec fn has_tables(memory: Memory, tables: [Frame]) -> Bool {
-  1 <= memory.frame_count() <= max_frames
-    and tables.size == table_count(memory.frame_count())
-    and every index, frame in tables {
-      frame < memory.frame_count()
-        and is_table(memory.at(frame), tables, memory.frame_count(), index)
-    }
+  tables.size == table_count(memory.frame_count()) and every index, frame in tables {
+    frame < memory.frame_count() and is_table(memory.at(frame), tables, memory.frame_count(), index)
+  }
 }
 
 spec fn is_table(page: Page, tables: [Frame], frame_count: FrameCount, index: Int) -> Bool {
@@ -101,6 +96,8 @@ fn huge_page_entry(first_frame: Frame) -> u64 { table_entry(first_frame) | huge 
 // Finds the frame behind a virtual address, or returns none for a page fault. It has no cache, and
 // reads the tables from memory each time, so any damage to them shows at once.
 pub fn translate(memory: Memory, root: Frame, address: u64) -> Frame? {
+  claim never panics
+
   root_entry = try read_entry(memory, root, slot_of(address, 39))
   pointer_entry = try read_entry(memory, target_of(root_entry), slot_of(address, 30))
   directory_entry = try read_entry(memory, target_of(pointer_entry), slot_of(address, 21))
@@ -108,13 +105,13 @@ pub fn translate(memory: Memory, root: Frame, address: u64) -> Frame? {
   if has_flags(directory_entry, huge) and frame < memory.frame_count() { frame } else { none }
 }
 
-fn read_entry(memory: Memory, table: Size, slot: Int) -> u64? {
+inline fn read_entry(memory: Memory, table: Size, slot: Int) -> u64? {
   if table >= memory.frame_count() { return none }
   word = word_at(memory.page(table), slot)
   if has_flags(word, present | writable) { word } else { none }
 }
 
-fn slot_of(address: u64, lowest_bit: Int) -> Int {
+inline fn slot_of(address: u64, lowest_bit: Int) -> Int {
   Int((address >> lowest_bit) % entries_per_table)
 }
 

@@ -31,7 +31,9 @@ fn load<E>(edit memory: Memory, plan: Plan, read_page: fn(Frame) -> Page fails E
 }
 
 fn hand_over(edit memory: Memory, plan: Plan) {
+  require memory.frame_count() == plan.laptop.frame_count
+
   planned = plan.final_copy else return
   planned.install(edit memory)
-  final_copy.run(edit memory, planned.registers())
+  final_copy.run(edit memory, planned.registers(), proof_only(planned))
 }
