@@ -77,6 +77,10 @@ fn table_page(tables: [Frame], frame_count: FrameCount, index: Size) -> Page {
 
 // Returns what belongs in one slot of `tables[index]`, which is 0 if the slot maps nothing.
 fn entry(tables: [Frame], frame_count: FrameCount, index: Int, slot: Int) -> u64 {
+  require tables.size == table_count(frame_count)
+  require 0 <= index < tables.size, 0 <= slot < entries_per_table
+  claim never panics
+
   first_directory = 1 + pointer_table_count(frame_count)
   if index == 0 {
     child = 1 + slot - first_root_slot

@@ -165,6 +165,13 @@ proof fn count_grows(bitmap: BitSet, start: Size, end: Size) {
 // Returns the frame that a saved page is read into.
 pub fn Plan.landing(self, home: Frame) -> Frame {
   require @laptop.saved.has(home)
+  claim if @laptop.is_blocked(home) { @laptop.is_safe(result) } else { result == home }
+  claim if @final_copy is some(planned) {
+    not planned.runs_from(result)
+      and every move in planned.moves { (move.home == home) == (move.waiting == result) }
+  }
+
+  claim never panics
 
   if not @laptop.loader.has(home) { return home }
   final_copy = @final_copy else panic("a blocked page has a move")

@@ -17,21 +17,76 @@ pub fn wake(laptop: Laptop) -> Memory {
 pub fn restore<E>(edit memory: Memory, plan: Plan, read_page: fn(Frame) -> Page fails E) {
   require memory.frame_count() == plan.laptop.frame_count
 
+  // Every saved page is read, and ends up in its original frame with the bytes that were read.
+  claim if succeeds {
+    every home: Frame {
+      if plan.laptop.saved.has(home) { fetch(home, _) returned _ }
+    }
+  }
+
+  claim if succeeds {
+    every fetch(home, _) returned page { memory.at(home) == page }
+  }
+
+  // If a page can't be read, the loader is still there to say so.
+  claim if fails { is_loader_intact(plan.laptop, old memory, memory) }
+
   load(edit memory, plan, read_page)
   hand_over(edit memory, plan)
 }
 
+pub spec fn is_loader_intact(laptop: Laptop, before: Memory, memory: Memory) -> Bool {
+  every frame: Frame {
+    if laptop.loader.has(frame) { memory.at(frame) == before.at(frame) }
+  }
+}
+
 // The loader is still running here, so it can give up if a page can't be read.
 fn load<E>(edit memory: Memory, plan: Plan, read_page: fn(Frame) -> Page fails E) {
+  claim memory.frame_count() == (old memory).frame_count()
+  claim is_loader_intact(plan.laptop, old memory, memory)
+  claim before Memory.write(_, frame, _) { not plan.laptop.loader.has(frame) }
+  claim if succeeds {
+    every home: Frame {
+      if plan.laptop.saved.has(home) { fetch(home, _) returned _ }
+    }
+  }
+
+  claim if succeeds {
+    every fetch(home, _) returned page {
+      plan.laptop.saved.has(home) and memory.at(plan.landing(home)) == page
+    }
+  }
+
   var next = 0
   while plan.laptop.saved.first_from(next) is some(home) {
-    memory.write(plan.landing(home), read_page(home))
+    invariant memory.frame_count() == (old memory).frame_count()
+    invariant is_loader_intact(plan.laptop, old memory, memory)
+    invariant every done: Frame {
+      if done < next and plan.laptop.saved.has(done) { fetch(done, _) returned _ }
+    }
+
+    invariant every fetch(done, _) returned page {
+      done < next and plan.laptop.saved.has(done) and memory.at(plan.landing(done)) == page
+    }
+
+    memory.write(plan.landing(home), fetch(home, read_page))
     next = home + 1
   }
 }
 
+// This gives the claims a name for the calls of `read_page`.
+fn fetch<E>(home: Frame, read_page: fn(Frame) -> Page fails E) -> Page { read_page(home) }
+
 fn hand_over(edit memory: Memory, plan: Plan) {
   require memory.frame_count() == plan.laptop.frame_count
+  claim every home: Frame {
+    if plan.laptop.saved.has(home) { memory.at(home) == (old memory).at(plan.landing(home)) }
+  }
+
+  claim before final_copy.run(handed, _, _) { is_loader_intact(plan.laptop, old memory, handed) }
+  claim before Memory.write(_, frame, _) { not plan.laptop.loader.has(frame) }
+  claim never panics
 
   planned = plan.final_copy else return
   planned.install(edit memory)
