@@ -96,12 +96,7 @@ pub fn FinalCopy.install(self, edit memory: Memory) {
 
   memory.write(@code, page_of_words([machine_code]))
   for index, frame in @list {
-    invariant memory.frame_count() == (old memory).frame_count()
     invariant word_at(memory.at(@code), 0) == machine_code
-    invariant every done in 0..index { @is_list_page(memory.at(@list[done]), done) }
-    invariant every other: Frame {
-      @runs_from(other) or memory.at(other) == (old memory).at(other)
-    }
 
     memory.write(frame, @list_page(index))
   }
@@ -179,9 +174,7 @@ pub fn run(edit memory: Memory, registers: Registers, planned: ProofOnly<FinalCo
   spec var index = 0
   while list != 0 {
     invariant 0 <= index <= planned.list.size and list == planned.list_address(index)
-    invariant memory.frame_count() == (old memory).frame_count()
     invariant planned.has_moved(index * moves_per_page, old memory, memory)
-    invariant planned.is_installed(memory)
     decreases planned.list.size - index
 
     spec first = index * moves_per_page
@@ -189,8 +182,9 @@ pub fn run(edit memory: Memory, registers: Registers, planned: ProofOnly<FinalCo
     count = Int(load(memory, root, list, count_slot))
     prove count == min(planned.moves.size - first, moves_per_page)
     for position in 0..count {
-      invariant memory.frame_count() == (old memory).frame_count()
       invariant planned.has_moved(first + position, old memory, memory)
+
+      // Each move can be read because the earlier ones left the code, tables and list alone.
       invariant planned.is_installed(memory)
 
       spec move = planned.moves[first + position]

@@ -77,11 +77,7 @@ pub fn page_of_words(words: [u64]) -> Page {
   claim every slot in 0..words.size { word_at(result, slot) == words[slot] }
 
   var page = zero_page
-  for slot, word in words {
-    invariant every done in 0..slot { word_at(page, done) == words[done] }
-
-    page.store_le64(8 * slot, word)
-  }
+  for slot, word in words { page.store_le64(8 * slot, word) }
 
   page
 }

@@ -54,18 +54,7 @@ pub fn write_tables(edit memory: Memory, tables: [Frame]) {
   }
 
   frame_count = memory.frame_count()
-  for index, frame in tables {
-    invariant memory.frame_count() == frame_count
-    invariant if are_distinct(tables) {
-      every done in 0..index { is_table(memory.at(tables[done]), tables, frame_count, done) }
-    }
-
-    invariant every other: Frame {
-      tables.has(other) or memory.at(other) == (old memory).at(other)
-    }
-
-    memory.write(frame, table_page(tables, frame_count, index))
-  }
+  for index, frame in tables { memory.write(frame, table_page(tables, frame_count, index)) }
 }
 
 fn table_page(tables: [Frame], frame_count: FrameCount, index: Size) -> Page {
@@ -133,17 +122,18 @@ pub proof fn tables_map(memory: Memory, tables: [Frame], frame: Frame) {
   gib = huge_page / 512
   pointer_table = 1 + gib / 512
   directory = 1 + pointer_table_count(frame_count) + gib
+
+  // The address splits into a slot for each level, and the frame's place in its huge page.
   prove slot_of(address, 39) == first_root_slot + gib / 512
   prove slot_of(address, 30) == gib % 512
   prove slot_of(address, 21) == huge_page % 512
   prove slot_of(address, 12) == frame % 512
-  prove gib < directory_count(frame_count)
+
+  // The entry in each of those slots leads to the next level.
   prove pointer_table <= pointer_table_count(frame_count)
   entry_reads_back(tables[pointer_table])
   entry_reads_back(tables[directory])
   entry_reads_back(huge_page * 512)
-  prove is_table(memory.at(tables[0]), tables, frame_count, 0)
-  prove is_table(memory.at(tables[pointer_table]), tables, frame_count, pointer_table)
   prove is_table(memory.at(tables[directory]), tables, frame_count, directory)
   prove word_at(memory.at(tables[0]), slot_of(address, 39)) == table_entry(tables[pointer_table])
   prove word_at(memory.at(tables[pointer_table]), slot_of(address, 30))

@@ -123,7 +123,6 @@ fn lowest(bitmap: BitSet, frame_count: FrameCount, wanted: Size) -> List<Frame> 
 
   var frames = List<Frame>(), next = 0
   while bitmap.first_from(next) is some(frame) {
-    invariant 0 <= next <= frame_count and frames.size <= wanted
     invariant frames.size == count_below(bitmap, next) and is_ascending(frames)
     invariant every found in frames { found < next and bitmap.has(found) }
     invariant every other: Frame {
@@ -138,7 +137,6 @@ fn lowest(bitmap: BitSet, frame_count: FrameCount, wanted: Size) -> List<Frame> 
     next = frame + 1
   }
 
-  proof count_grows(bitmap, next, frame_count)
   frames
 }
 

@@ -60,8 +60,6 @@ fn load<E>(edit memory: Memory, plan: Plan, read_page: fn(Frame) -> Page fails E
 
   var next = 0
   while plan.laptop.saved.first_from(next) is some(home) {
-    invariant memory.frame_count() == (old memory).frame_count()
-    invariant is_loader_intact(plan.laptop, old memory, memory)
     invariant every done: Frame {
       if done < next and plan.laptop.saved.has(done) { fetch(done, _) returned _ }
     }

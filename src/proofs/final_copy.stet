@@ -35,7 +35,6 @@ proof fn move_is_readable(
   paging.tables_map(memory, planned.tables, planned.code)
   paging.tables_map(memory, planned.tables, move.waiting)
   paging.tables_map(memory, planned.tables, move.home)
-  prove planned.is_list_page(memory.at(planned.list[index]), index)
 }
 
 // A move leaves the copy able to run, and undoes no earlier move.
@@ -51,14 +50,4 @@ proof fn move_is_harmless(
   require after.is_after_write(before, planned.moves[at].home, before.at(planned.moves[at].waiting))
   claim planned.is_installed(after)
   claim planned.has_moved(at + 1, start, after)
-
-  move = planned.moves[at]
-  prove not planned.runs_from(move.home)
-  prove every frame in planned.list { after.at(frame) == before.at(frame) }
-  prove every frame in planned.tables { after.at(frame) == before.at(frame) }
-  prove planned.is_home(move.home) and not planned.is_home(move.waiting)
-  prove after.at(move.home) == start.at(move.waiting)
-  prove every earlier in 0..at {
-    after.at(planned.moves[earlier].home) == before.at(planned.moves[earlier].home)
-  }
 }
