@@ -10,7 +10,8 @@ pub data WrongSize { expected: Int, actual: Int }
 pub unique type Dump { path: Path, input: io.Reader }
 
 pub fn open(path: Path, frame_count: FrameCount) -> Dump {
-  input = io.reader(path)
+  var input = io.reader(path)
+  _ = input.fill(1)  // A folder can be opened, and only fails when it's read.
   actual = input.size() else fail io.error(path, :not_file)
   expected = frame_count * page_size
   if actual != expected { fail WrongSize { expected, actual } }

@@ -64,8 +64,8 @@ pub unique type Image {
 
 pub fn open(path: Path) -> Image {
   var input = io.reader(path)
-  file_size = input.size() else fail io.error(path, :not_file)
   _ = input.fill(magic.size)
+  file_size = input.size() else fail io.error(path, :not_file)
   if not input.buffered().starts_with(magic) { fail Damage.not_an_image }
 
   var sections = SectionReader { input }, header = [u8(0); header_size]

@@ -111,8 +111,8 @@ fn save(map_path: Path, dump_path: Path, out: Path) {
   refuse_overwrite(map_path, out)
   refuse_overwrite(dump_path, out)
   map = memory_map.parse(io.read_text(map_path))
-  saved = map.saved()
   var source = dump.open(dump_path, map.frame_count)
+  saved = map.saved()
   io.save_with(out, add => {
     _ = image.write(map.frame_count, saved, frame => source.page(frame), add)
   })

@@ -164,3 +164,14 @@ test "a refused restoration writes nothing, and lack of room is found first" wit
     expect read_file_bytes("woken") is none
   })
 }
+
+test "a folder is called a folder, and a huge map is refused by its dump's size" with scenarios {
+  with_image(() => {
+    write_file("maps/huge", "0-0x7ffffffff used")
+    expect run_command("save maps/huge ram -o new")
+      == bad_input("the dump has 65536 bytes, but the map describes 140737488355328")
+    for arguments in ["save map maps -o new", "plan maps --loader 0"] {
+      expect run_command(arguments) == bad_input("\"maps\": it's a folder")
+    }
+  })
+}
