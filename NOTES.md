@@ -13,3 +13,13 @@ SPEC.md is a brief, so these were decided here. The owner may want otherwise.
 4. An image that can't fit is refused before restoration starts, and one that can fit isn't.
 5. An image holds every page that's in use, and no free or reloadable one.
 6. A damaged image is refused while the loader is still intact.
+
+## Other rules
+- The lowest safe frames are handed out first: to the code, the tables, the list and then the waiting pages. So the same image and loader always give the same plan.
+- Frames that weren't saved aren't cleared or reloaded. In a restored dump they hold zeros, the loader's bytes (0xcc), or what the final copy left there.
+- `plan` checks an image's header, bitmap and size, but doesn't read its pages. Only `restore` finds damage in those.
+- The checksums catch accidents. They don't stop someone from forging an image.
+- The loader occupies at least one frame. Its ranges may overlap, and come in any order.
+- A laptop has at most 2^35 frames (128 TiB), which is all that the page tables can map.
+- A dump or an image has to be a regular file, and not a pipe.
+- `--out` replaces its file all at once or not at all, and is refused if it names an input.
