@@ -13,7 +13,24 @@ pub table Kind | is_saved: Bool {
 }
 
 pub data Region { frames: FrameRange, kind: Kind }
+
 pub type MemoryMap { pub readonly frame_count: FrameCount, pub readonly regions: List<Region> }
+  claim covers_once(@regions, @frame_count)
+
+// True if each frame below `end` is in just one region, and no other frame is in any.
+spec fn covers_once(regions: [Region], end: Int) -> Bool {
+  (every region in regions { region.frames.last < end })
+    and (every frame in 0..end {
+      any region in regions { region.frames.has(frame) }
+    })
+    and every later in 0..regions.size {
+      every earlier in 0..later { regions[earlier].frames.last < regions[later].frames.first }
+    }
+}
+
+pub spec fn MemoryMap.lists(self, frame: Int, kind: Kind) -> Bool {
+  any region in @regions { region.kind == kind and region.frames.has(frame) }
+}
 
 pub type BadMap =
   | empty
@@ -33,10 +50,36 @@ pub BadMap is Shown {
   }
 }
 
+// True if the line has this region's range and kind.
+spec fn describes(line: Str, region: Region) -> Bool {
+  words_of(line) is [range, name]
+    and parse_range(range) == region.frames
+    and name == region.kind.name
+}
+
+fn words_of(line: Str) -> List<Str> { line.cut('#').0.words().list() }
+
 pub fn parse(text: Str) -> MemoryMap {
+  // No line is ignored, and no region is made up.
+  claim if succeeds {
+    every line in text.lines() {
+      words_of(line).is_empty() or any region in result.regions { describes(line, region) }
+    }
+  }
+
+  claim if succeeds {
+    every region in result.regions {
+      any line in text.lines() { describes(line, region) }
+    }
+  }
+
+  claim never panics
+
   var regions = List<Region>(), next_frame = 0
   for index, line in text.lines() {
-    words = line.cut('#').0.words().list()
+    invariant covers_once(regions, next_frame)
+
+    words = words_of(line)
     if words.is_empty() { continue }
     [range, name] = words else fail BadMap.malformed(index + 1)
     frames = parse_range(range) else fail BadMap.malformed(index + 1)
@@ -58,5 +101,12 @@ pub fn MemoryMap.count(self, kind: Kind) -> Int {
 
 // Returns the frames that belong in an image.
 pub fn MemoryMap.saved(self) -> BitSet {
+  claim every frame: Int { result.has(frame) == @lists(frame, :used) }
+
+  // A frame is left out exactly when the laptop can do without it.
+  claim every frame in 0..@frame_count {
+    result.has(frame) != (@lists(frame, :free) or @lists(frame, :reloadable))
+  }
+
   bitmap_of(@regions.filter(region => region.kind.is_saved).map(region => region.frames))
 }

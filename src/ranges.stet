@@ -6,6 +6,8 @@ import ./memory { Frame }
 // Both ends are included.
 pub data FrameRange { first: Frame, last: Frame } where first <= last
 
+pub spec fn FrameRange.has(self, frame: Int) -> Bool { @first <= frame <= @last }
+
 pub FrameRange is Shown {
   fn text(self) -> Text {
     if @first == @last { "{@first}" } else { "{@first}-{@last}" }
@@ -14,10 +16,18 @@ pub FrameRange is Shown {
 
 // Reads a range such as "7", "16-31" or "0x10-0x1f".
 pub fn parse_range(text: Str) -> FrameRange? {
+  claim never panics
+
   (start, end) = text.cut('-')
   first = try parse_frame(start)
   last = try parse_frame(end else start)
   if first <= last { FrameRange { first, last } } else { none }
+}
+
+// A range in decimal means the frames that it names. Hex is only tested.
+pub proof fn decimal_range_reads_back(range: FrameRange) {
+  claim parse_range("{range.first}-{range.last}") == range
+  claim parse_range("{range.first}") == FrameRange { first: range.first, last: range.first }
 }
 
 fn parse_frame(text: Str) -> Frame? {
@@ -41,6 +51,14 @@ pub RangeList is FromText {
   misfit = "must be ranges of frames, as in 16-31,0x80-0xff"
 
   fn read(text: Str) -> RangeList? {
+    // No range is dropped, or a part of the loader would be taken for spare memory.
+    claim if result is some(list) {
+      list.ranges.size == text.parts(',').size
+        and every at, part in text.parts(',') { parse_range(part) == list.ranges[at] }
+    }
+
+    claim never panics
+
     var ranges = List<FrameRange>()
     for part in text.split(',') { ranges.push(try parse_range(part)) }
     RangeList { ranges }
@@ -48,8 +66,19 @@ pub RangeList is FromText {
 }
 
 pub fn bitmap_of(ranges: [FrameRange]) -> BitSet {
+  claim every frame: Int {
+    result.has(frame) == any range in ranges { range.has(frame) }
+  }
+
   var bitmap = BitSet()
-  for range in ranges { _ = bitmap.add_range(range.first, range.last + 1) }
+  for at, range in ranges {
+    invariant every frame: Int {
+      bitmap.has(frame) == any done in ranges[..at] { done.has(frame) }
+    }
+
+    _ = bitmap.add_range(range.first, range.last + 1)
+  }
+
   bitmap
 }
 

@@ -22,6 +22,7 @@ test "what isn't a range is refused" {
 
 test "a range reads back as it prints" (range: FrameRange) {
   expect parse_range("{range}") == range
+  expect parse_range("0x{range.first.hex(1)}-0x{range.last.hex(1)}") == range
 }
 
 expect ranges_of([1, 2, 3, 5, 7, 8]).map(range => "{range}") == ["1-3", "5", "7-8"]
