@@ -5,6 +5,8 @@
 // and then a directory (PD) for each GiB.
 import ./memory { Frame, FrameCount, Memory, Page, are_distinct, page_of_words, page_size, word_at }
 
+part proofs/paging
+
 const base_address: u64 = 0xffff_8000_0000_0000
 const first_root_slot = 256  // The root's entry for `base_address`.
 const entries_per_table = 512
@@ -18,7 +20,16 @@ const address_bits: u64 = 0x000f_ffff_ffff_f000
 // Returns the virtual address at which the tables map a frame.
 pub fn address_of(frame: Frame) -> u64 { base_address + u64(frame * page_size) }
 
+// A root, a pointer table for each 512 GiB and a directory for each GiB. This shares nothing with
+// `table_count`, so that a slip there can't change which images are said to fit.
+pub spec fn tables_needed(frame_count: Int) -> Int {
+  bytes = frame_count * 4096
+  1 + bytes.ceil_div(512 << 30) + bytes.ceil_div(1 << 30)
+}
+
 pub fn table_count(frame_count: FrameCount) -> Int {
+  claim result == tables_needed(frame_count)
+
   1 + pointer_table_count(frame_count) + directory_count(frame_count)
 }
 

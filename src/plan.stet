@@ -5,7 +5,7 @@
 import bitset { BitSet }
 import ./final_copy { FinalCopy, Move, list_page_count }
 import ./memory { Frame, FrameCount }
-import ./paging { table_count }
+import ./paging { table_count, tables_needed }
 
 // What the loader knows on waking. Each bitmap has a bit for each frame.
 pub data Laptop { frame_count: FrameCount, saved: BitSet, loader: BitSet }
@@ -38,7 +38,7 @@ pub fn Laptop.safe(self) -> BitSet {
 pub spec fn Laptop.has_room(self) -> Bool {
   blocked = range_list(0, @frame_count).count(frame => @is_blocked(frame))
   safe = range_list(0, @frame_count).count(frame => @is_safe(frame))
-  blocked == 0 or safe >= blocked + (blocked + 254) / 255 + table_count(@frame_count) + 1
+  blocked == 0 or safe >= blocked + (blocked + 254) / 255 + tables_needed(@frame_count) + 1
 }
 
 // The number of safe frames that a restoration needs for each purpose.
