@@ -165,6 +165,7 @@ pub fn run(edit memory: Memory, registers: Registers, planned: ProofOnly<FinalCo
     not planned.runs_from(target) and every move in planned.moves { target != move.waiting }
   }
 
+  claim if succeeds { Memory.copy_page.calls.size == planned.moves.size }
   claim Memory.write never called
   claim never panics
   claim terminates
@@ -175,6 +176,7 @@ pub fn run(edit memory: Memory, registers: Registers, planned: ProofOnly<FinalCo
   while list != 0 {
     invariant 0 <= index <= planned.list.size and list == planned.list_address(index)
     invariant planned.has_moved(index * moves_per_page, old memory, memory)
+    invariant Memory.copy_page.calls.size == min(index * moves_per_page, planned.moves.size)
     decreases planned.list.size - index
 
     spec first = index * moves_per_page
@@ -183,6 +185,7 @@ pub fn run(edit memory: Memory, registers: Registers, planned: ProofOnly<FinalCo
     prove count == min(planned.moves.size - first, moves_per_page)
     for position in 0..count {
       invariant planned.has_moved(first + position, old memory, memory)
+      invariant Memory.copy_page.calls.size == first + position
 
       // Each move can be read because the earlier ones left the code, tables and list alone.
       invariant planned.is_installed(memory)

@@ -1,6 +1,7 @@
 import cli
 import io
 import random
+import ./bitmaps
 import ./dump
 import ./image { Image }
 import ./memory { Page, words_per_page, zero_page }
@@ -117,7 +118,7 @@ fn save(map_path: Path, dump_path: Path, out: Path) {
     _ = image.write(map.frame_count, saved, frame => source.page(frame), add)
   })
 
-  io.write_stdout(report.of_image(map, saved.count()))
+  io.write_stdout(report.of_image(map, bitmaps.count(saved, map.frame_count)))
 }
 
 fn restore(image_path: Path, loader: RangeList, verbose: Bool, out: Path?) {
@@ -142,6 +143,13 @@ fn restore(image_path: Path, loader: RangeList, verbose: Bool, out: Path?) {
 
 // The report comes first, so that a refusal shows where the memory would have gone.
 fn report_and_plan(source: Image, loader: RangeList, verbose: Bool) -> Plan {
+  claim before Plan.new(laptop) {
+    any io.write_stdout(text) returned _ { report.shows_cost(text, laptop) }
+  }
+
+  claim before Plan.new(laptop) { is_waking(laptop, source, loader) }
+  claim if succeeds { is_waking(result.laptop, source, loader) }
+
   last_frame = source.frame_count - 1
   if loader.ranges.any(range => range.last > last_frame) { fail LoaderOutsideMemory { last_frame } }
   laptop = Laptop {
@@ -157,6 +165,15 @@ fn report_and_plan(source: Image, loader: RangeList, verbose: Bool) -> Plan {
   }
 
   planned
+}
+
+// True if the laptop has this image's saved frames, and just these ranges as its loader's.
+spec fn is_waking(laptop: Laptop, source: Image, loader: RangeList) -> Bool {
+  laptop.frame_count == source.frame_count
+    and identical(laptop.saved, source.saved)
+    and every frame: Int {
+      laptop.loader.has(frame) == any range in loader.ranges { range.has(frame) }
+    }
 }
 
 fn refuse_overwrite(input: Path, out: Path) {

@@ -8,6 +8,7 @@ pub const max_frames = 1 << 35
 
 pub type Frame = Int where 0 <= it < max_frames
 pub type FrameCount = Int where 1 <= it <= max_frames
+pub type PageCount = Int where 0 <= it <= max_frames
 pub type Page = [u8; page_size]
 
 pub const zero_page: Page = [0; page_size]

@@ -3,7 +3,7 @@
 // Each line has a range and a kind, as in "256-1023 used". The ranges have to follow each other
 // from frame 0, so that a forgotten line can't silently drop pages from the image.
 import bitset { BitSet }
-import ./memory { FrameCount }
+import ./memory { FrameCount, PageCount }
 import ./ranges { FrameRange, bitmap_of, parse_range }
 
 pub table Kind | is_saved: Bool {
@@ -93,10 +93,36 @@ pub fn parse(text: Str) -> MemoryMap {
   MemoryMap { frame_count: next_frame, regions }
 }
 
-pub fn MemoryMap.count(self, kind: Kind) -> Int {
-  @regions
-    .filter(region => region.kind == kind)
-    .sum(region => region.frames.last + 1 - region.frames.first)
+pub fn MemoryMap.count(self, kind: Kind) -> PageCount {
+  claim result == @count_below(kind, @frame_count)
+  claim never panics
+
+  var total = 0
+  spec var end = 0
+  for at, region in @regions {
+    invariant end == if at == 0 { 0 } else { @regions[at - 1].frames.last + 1 }
+    invariant total == @count_below(kind, end)
+
+    prove any next in @regions { next.frames.has(end) }
+    prove region.frames.first == end
+    prove every frame in end..region.frames.last + 1 {
+      @lists(frame, kind) == (region.kind == kind)
+    }
+
+    prove every frame in end..region.frames.last + 2 {
+      @count_below(kind, frame) == total + if region.kind == kind { frame - end } else { 0 }
+    }
+
+    if region.kind == kind { total += region.frames.last + 1 - region.frames.first }
+    spec end = region.frames.last + 1
+  }
+
+  prove any last in @regions { last.frames.has(@frame_count - 1) }
+  total
+}
+
+spec fn MemoryMap.count_below(self, kind: Kind, end: Int) -> Int {
+  range_list(0, end).count(frame => @lists(frame, kind))
 }
 
 // Returns the frames that belong in an image.

@@ -3,8 +3,9 @@
 // A saved page is blocked if the loader occupies its home. A frame is safe if it's neither the
 // loader's nor a home, so that nothing else needs it before or during the final copy.
 import bitset { BitSet }
+import ./bitmaps { count_below, count_grows, is_below }
 import ./final_copy { FinalCopy, Move, list_page_count }
-import ./memory { Frame, FrameCount }
+import ./memory { Frame, FrameCount, PageCount }
 import ./paging { table_count, tables_needed }
 
 // What the loader knows on waking. Each bitmap has a bit for each frame.
@@ -33,22 +34,53 @@ pub fn Laptop.safe(self) -> BitSet {
   taken.complement(@frame_count)
 }
 
+pub spec fn Laptop.blocked_count(self) -> Int {
+  range_list(0, @frame_count).count(frame => @is_blocked(frame))
+}
+
+pub spec fn Laptop.safe_count(self) -> Int {
+  range_list(0, @frame_count).count(frame => @is_safe(frame))
+}
+
 // An image fits if no page is blocked, or if there's a safe frame for each blocked page, for each
 // 255 moves in the list, for each table and for the code.
 pub spec fn Laptop.has_room(self) -> Bool {
-  blocked = range_list(0, @frame_count).count(frame => @is_blocked(frame))
-  safe = range_list(0, @frame_count).count(frame => @is_safe(frame))
-  blocked == 0 or safe >= blocked + (blocked + 254) / 255 + tables_needed(@frame_count) + 1
+  blocked = @blocked_count()
+  blocked == 0 or @safe_count() >= blocked + (blocked + 254) / 255 + tables_needed(@frame_count) + 1
 }
 
 // The number of safe frames that a restoration needs for each purpose.
-pub data Spare { code: Size = 0, tables: Size = 0, list: Size = 0, waiting: Size = 0 }
+pub data Spare {
+  code: PageCount = 0,
+  tables: PageCount = 0,
+  list: PageCount = 0,
+  waiting: PageCount = 0,
+}
 
 pub fn Spare.total(self) -> Int { @code + @tables + @list + @waiting }
 
-pub fn spare_needed(frame_count: FrameCount, waiting: Size) -> Spare {
+// True if a final copy, or the lack of one, takes just this many frames for each purpose.
+pub spec fn Spare.is_taken_by(self, final_copy: FinalCopy?) -> Bool {
+  planned = final_copy else return self == Spare {}
+  @code == 1
+    and @tables == planned.tables.size
+    and @list == planned.list.size
+    and @waiting == planned.moves.size
+}
+
+pub fn Laptop.spare_needed(self) -> Spare {
+  claim result.waiting == @blocked_count()
+  claim @has_room() == (result.total() <= @safe_count())
+
+  waiting = bitmaps.count(@blocked(), @frame_count)
   if waiting == 0 { return Spare {} }
-  Spare { code: 1, tables: table_count(frame_count), list: list_page_count(waiting), waiting }
+  Spare { code: 1, tables: table_count(@frame_count), list: list_page_count(waiting), waiting }
+}
+
+pub fn Laptop.spare_available(self) -> PageCount {
+  claim result == @safe_count()
+
+  bitmaps.count(@safe(), @frame_count)
 }
 
 pub data NoRoom { needed: Int, available: Int }
@@ -61,6 +93,7 @@ pub type Plan { pub readonly laptop: Laptop, pub readonly final_copy: FinalCopy?
   claim if @final_copy is some(planned) { planned.is_sound(@laptop.frame_count) }
   claim if @final_copy is some(planned) { is_in_safe_frames(planned, @laptop) }
   claim if @final_copy is some(planned) { moves_the_blocked_pages(planned, @laptop) }
+  claim @laptop.spare_needed().is_taken_by(@final_copy)
 
 pub spec fn is_in_safe_frames(planned: FinalCopy, laptop: Laptop) -> Bool {
   (every frame: Frame {
@@ -80,19 +113,38 @@ pub spec fn moves_the_blocked_pages(planned: FinalCopy, laptop: Laptop) -> Bool 
 pub fn Plan.new(laptop: Laptop) -> Plan {
   claim succeeds == laptop.has_room()
   claim if succeeds { identical(result.laptop, laptop) }
+  claim if fails refusal {
+    refusal.needed == laptop.spare_needed().total()
+      and refusal.available == laptop.spare_available()
+  }
+
   claim never panics
 
   homes = lowest(laptop.blocked(), laptop.frame_count, laptop.frame_count)
   if homes.is_empty() { return Plan { laptop, final_copy: none } }
-  spare = spare_needed(laptop.frame_count, homes.size)
+  spare = laptop.spare_needed()
   frames = lowest(laptop.safe(), laptop.frame_count, spare.total())
   if frames.size < spare.total() {
     fail NoRoom { needed: spare.total(), available: frames.size }
   }
 
+  Plan { laptop, final_copy: lay_out(proof_only(laptop), spare, frames, homes) }
+}
+
+fn lay_out(laptop: ProofOnly<Laptop>, spare: Spare, frames: [Frame], homes: [Frame]) -> FinalCopy {
+  proved require frames.size == spare.total() and homes.size == spare.waiting
+  proved require spare.code == 1 and spare.tables == table_count(laptop.frame_count)
+  proved require spare.list == list_page_count(homes.size)
+  proved require is_ascending(frames) and every frame in frames { laptop.is_safe(frame) }
+  proved require is_ascending(homes) and every home in homes { laptop.is_blocked(home) }
+  claim result.is_sound(laptop.frame_count)
+  claim is_in_safe_frames(result, laptop)
+  claim spare.is_taken_by(result)
+  claim every at, home in homes { result.moves[at].home == home }
+
   list_start = spare.code + spare.tables
   waiting_start = list_start + spare.list
-  final_copy = FinalCopy {
+  FinalCopy {
     code: frames[0],
     tables: frames[spare.code..list_start],
     list: frames[list_start..waiting_start],
@@ -101,17 +153,11 @@ pub fn Plan.new(laptop: Laptop) -> Plan {
       home: homes[at],
     }),
   }
-
-  prove every at, home in homes { final_copy.moves[at].home == home }
-  Plan { laptop, final_copy }
 }
 
 // Returns a bitmap's lowest frames in order, or all of them if it has fewer than `wanted`.
 fn lowest(bitmap: BitSet, frame_count: FrameCount, wanted: Size) -> List<Frame> {
-  proved require every frame: Int {
-    if bitmap.has(frame) { frame < frame_count }
-  }
-
+  proved require is_below(bitmap, frame_count)
   claim result.size == min(wanted, count_below(bitmap, frame_count))
   claim every frame in result { bitmap.has(frame) }
   claim is_ascending(result)
@@ -144,20 +190,6 @@ spec fn is_ascending(frames: [Frame]) -> Bool {
   every later in 0..frames.size {
     every earlier in 0..later { frames[earlier] < frames[later] }
   }
-}
-
-spec fn count_below(bitmap: BitSet, end: Size) -> Int {
-  range_list(0, end).count(frame => bitmap.has(frame))
-}
-
-proof fn count_grows(bitmap: BitSet, start: Size, end: Size) {
-  require start <= end
-  claim count_below(bitmap, start) <= count_below(bitmap, end)
-  claim if every frame in start..end { not bitmap.has(frame) } {
-    count_below(bitmap, start) == count_below(bitmap, end)
-  }
-
-  if start < end { count_grows(bitmap, start, end - 1) }
 }
 
 // Returns the frame that a saved page is read into.

@@ -1,7 +1,8 @@
 // The text that the commands print.
+import ./bitmaps
 import ./final_copy { FinalCopy }
 import ./image
-import ./memory { Frame, page_size }
+import ./memory { Frame, PageCount, max_frames, page_size }
 import ./memory_map { MemoryMap }
 import ./plan { Laptop }
 import ./ranges { FrameRange, RangeList, ranges_of }
@@ -13,7 +14,7 @@ pub fn of_map(map: MemoryMap) -> Text {
     + row("  free", map.count(:free))
 }
 
-pub fn of_image(map: MemoryMap, page_count: Size) -> Text {
+pub fn of_image(map: MemoryMap, page_count: PageCount) -> Text {
   file_size = image.size(map.frame_count, page_count).with_commas()
   bitmap_size = image.bitmap_size(map.frame_count).with_commas()
   of_map(map)
@@ -22,12 +23,29 @@ pub fn of_image(map: MemoryMap, page_count: Size) -> Text {
     + "The image takes {file_size} bytes, of which {bitmap_size} are its bitmap.\n"
 }
 
+// True if the text has the laptop's extra copies and spare memory. The claims on `Plan` and
+// `Plan.new` tie those numbers to what's carried out or refused.
+pub spec fn shows_cost(text: [u8], laptop: Laptop) -> Bool {
+  spare = laptop.spare_needed()
+  text.contains(
+    row("  extra copies", spare.waiting)
+      + row("Spare memory needed", spare.total())
+      + row("  waiting pages", spare.waiting)
+      + row("  copy list", spare.list)
+      + row("  page tables", spare.tables)
+      + row("  copy code", spare.code)
+      + row("Spare memory available", laptop.spare_available())
+  )
+}
+
 // Says what restoring would cost, whether or not it fits.
 pub fn of_cost(laptop: Laptop) -> Text {
-  spare = plan.spare_needed(laptop.frame_count, laptop.blocked().count())
-  page_count = laptop.saved.count()
+  claim shows_cost(result, laptop)
+
+  spare = laptop.spare_needed()
+  page_count = bitmaps.count(laptop.saved, laptop.frame_count)
   row("Memory", laptop.frame_count)
-    + row("Loader", laptop.loader.count())
+    + row("Loader", bitmaps.count(laptop.loader, laptop.frame_count))
     + row("Saved", page_count)
     + row("  straight home", page_count - spare.waiting)
     + row("  extra copies", spare.waiting)
@@ -36,7 +54,7 @@ pub fn of_cost(laptop: Laptop) -> Text {
     + row("  copy list", spare.list)
     + row("  page tables", spare.tables)
     + row("  copy code", spare.code)
-    + row("Spare memory available", laptop.safe().count())
+    + row("Spare memory available", laptop.spare_available())
     + "Each bitmap takes {image.bitmap_size(laptop.frame_count).with_commas()} bytes.\n"
 }
 
@@ -68,6 +86,12 @@ pub fn of_frames(final_copy: FinalCopy) -> Text {
 fn frames_text(frames: [Frame]) -> Text { RangeList { ranges: ranges_of(frames) }.text() }
 
 fn row(label: Str, pages: Int) -> Text {
+  // The largest number is the spare memory needed, which has four parts.
+  require 0 <= pages <= 4 * max_frames
+  claim result.starts_with(label.pad_end(26) + pages.with_commas().pad_start(11) + " page")
+  claim never panics
+  claim terminates
+
   unit = if pages == 1 { "page " } else { "pages" }
   "{label.pad_end(26)}{pages.with_commas().pad_start(11)} {unit} {size_text(pages * page_size).pad_start(11)}\n"
 }
