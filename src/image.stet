@@ -1,15 +1,12 @@
-// The hibernation image. It's a series of sections, and its numbers are little-endian:
-//
-//   header   the 8 bytes "HIBSHUF1", and the laptop's number of frames in 8 more
-//   bitmap   a bit for each frame, lowest first, that's set if it was saved, in whole 64-bit words
-//   pages    a section of 4,096 bytes for each saved frame, lowest first
-//
-// Each section is followed by the 4-byte CRC-32C of all the sections so far. So damage is found
-// before the section is used, and so is a page that's out of place or left from an older image.
+// Writes and reads a hibernation image, whose format is in image_format.stet.
 import bitset { BitSet }
 import crc
 import io
-import ./memory { Frame, FrameCount, Page, page_size, zero_page }
+import ./bitmaps { count_below, count_grows, is_below }
+import ./image_format {
+  checksum_before, has_page, has_section, is_bitmap_of, is_image, offset_after, starts_image,
+}
+import ./memory { Frame, FrameCount, Page, PageCount, fetch, page_size, zero_page }
 
 const magic = "HIBSHUF1"
 const header_size = 16
@@ -26,33 +23,120 @@ pub table Damage | message: LogLine {
 
 pub fn bitmap_size(frame_count: FrameCount) -> Int { 8 * frame_count.ceil_div(64) }
 
-pub fn size(frame_count: FrameCount, page_count: Size) -> Int {
+pub fn size(frame_count: FrameCount, page_count: PageCount) -> Int {
   header_size + bitmap_size(frame_count) + page_count * page_size + (2 + page_count) * checksum_size
 }
 
-// Passes an image to `add` in pieces, and returns its last checksum.
+// What has been written so far, and its last checksum. Only claims can read the bytes.
+pub type Written {
+  pub readonly bytes: ProofOnly<List<u8>> = proof_only([]),
+  pub readonly checksum: u32 = 0,
+}
+  claim @checksum == checksum_before(@bytes, @bytes.size)
+
+// Passes an image to `add` in pieces.
 pub fn write<E>(
   frame_count: FrameCount,
   saved: BitSet,
   read_page: fn(Frame) -> Page fails E,
   add: fn([u8]) fails E,
-) -> u32 {
+) -> Written {
   require saved.first_from(frame_count) is none
+  claim if succeeds { is_image(result.bytes, frame_count, saved) }
 
-  var bitmap = List.filled(bitmap_size(frame_count), u8(0))
-  for index, word in saved.key() { bitmap.store_le64(8 * index, word) }
+  // Each saved page is read, and goes in its own place. No other page is even read.
+  claim if succeeds {
+    every frame: Frame {
+      if saved.has(frame) { fetch(frame, _) returned _ }
+    }
+  }
 
-  var checksum = u32(0)
-  write_section(concat([magic, u64(frame_count).le_bytes()]), edit checksum, add)
-  write_section(bitmap, edit checksum, add)
-  for frame in saved.iter() { write_section(read_page(frame), edit checksum, add) }
-  checksum
+  claim if succeeds {
+    every fetch(frame, _) returned page { has_page(result.bytes, frame_count, saved, frame, page) }
+  }
+
+  claim before fetch(frame, _) { saved.has(frame) }
+
+  var written = write_start(frame_count, saved, add), next = 0
+  while saved.first_from(next) is some(frame) {
+    spec page_count = count_below(saved, next)
+
+    invariant 0 <= next <= frame_count
+    invariant starts_image(written.bytes, frame_count, saved, page_count)
+    invariant written.bytes.size == offset_after(frame_count, page_count)
+    invariant every done: Frame {
+      if done < next and saved.has(done) { fetch(done, _) returned _ }
+    }
+
+    invariant every fetch(done, _) returned page {
+      has_page(written.bytes, frame_count, saved, done, page)
+    }
+
+    spec before = written.bytes
+    proof count_grows(saved, next, frame)
+    prove count_below(saved, frame + 1) == page_count + 1
+    written.add_section(fetch(frame, read_page), add)
+    proof image_format.growing_keeps_image(before, written.bytes, frame_count, saved, page_count)
+    next = frame + 1
+  }
+
+  proof count_grows(saved, next, frame_count)
+  written
 }
 
-fn write_section<E>(section: [u8], edit checksum: u32, add: fn([u8]) fails E) {
-  checksum = crc.crc32c(checksum, section)
+fn write_start<E>(frame_count: FrameCount, saved: BitSet, add: fn([u8]) fails E) -> Written {
+  proved require is_below(saved, frame_count)
+  claim if succeeds {
+    starts_image(result.bytes, frame_count, saved, 0)
+      and result.bytes.size == offset_after(frame_count, 0)
+  }
+
+  var written = Written {}
+  written.add_section(concat([magic, u64(frame_count).le_bytes()]), add)
+  spec header = written.bytes
+  written.add_section(encode_bitmap(frame_count, saved), add)
+  proof image_format.growing_keeps_header(header, written.bytes, frame_count)
+  written
+}
+
+fn encode_bitmap(frame_count: FrameCount, saved: BitSet) -> List<u8> {
+  proved require is_below(saved, frame_count)
+  claim result.size == bitmap_size(frame_count) and is_bitmap_of(result, saved)
+  claim never panics
+
+  words = saved.key()
+  var bitmap = List.filled(bitmap_size(frame_count), u8(0))
+  for index, word in words {
+    invariant every done in 0..index { bitmap.load_le64(8 * done) == words[done] }
+    invariant every at in 8 * index..bitmap.size { bitmap[at] == 0 }
+
+    bitmap.store_le64(8 * index, word)
+  }
+
+  bitmap
+}
+
+// Every call of `add` has to be made here, or the claims won't see it.
+fn Written.add_section<E>(edit self, section: [u8], add: fn([u8]) fails E) {
+  spec start = (old @bytes).size
+  claim if succeeds { @bytes == old @bytes + section + @checksum.le_bytes() }
+  claim if succeeds {
+    has_section(@bytes, start, section.size) and @bytes[start..start + section.size] == section
+  }
+
+  checksum = crc.crc32c(@checksum, section)
   add(section)
   add(checksum.le_bytes())
+  self = Written { bytes: proof_only(@bytes + section + checksum.le_bytes()), checksum }
+}
+
+// This is only here for its claim, that the bytes on record are the ones that `add` really gets.
+pub fn records_what_it_adds(before: Written, section: [u8]) -> ProofOnly<Bool> {
+  claim result
+
+  var written = copy before, added = List<u8>()
+  written.add_section(section, piece => added.extend(piece))
+  proof_only(written.bytes == before.bytes + added)
 }
 
 // An image whose header, bitmap and size have been checked, and whose pages are still to be read.
@@ -79,7 +163,7 @@ pub fn open(path: Path) -> Image {
   saved = BitSet.of_words(bitmap.load_le64s(word => word))
   if saved.first_from(frame_count) is not none { fail Damage.bad_bitmap }
 
-  expected_size = size(frame_count, saved.count())
+  expected_size = size(frame_count, bitmaps.count(saved, frame_count))
   if file_size < expected_size { fail Damage.too_short }
   if file_size > expected_size { fail Damage.too_long }
   Image { frame_count, saved, sections }

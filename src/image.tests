@@ -23,13 +23,9 @@ fn pages_in(bytes: [u8]) -> List<Page> {
 
 // Returns an image with right checksums, whatever its header and bitmap say.
 fn forged(frame_count: u64, bitmap: u64) -> List<u8> {
-  var bytes = List<u8>(), checksum = u32(0)
-  write_section(
-    concat([magic, frame_count.le_bytes()]),
-    edit checksum,
-    piece => bytes.extend(piece),
-  )
-  write_section(bitmap.le_bytes(), edit checksum, piece => bytes.extend(piece))
+  var bytes = List<u8>(), written = Written {}
+  written.add_section(concat([magic, frame_count.le_bytes()]), piece => bytes.extend(piece))
+  written.add_section(bitmap.le_bytes(), piece => bytes.extend(piece))
   bytes
 }
 

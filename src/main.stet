@@ -129,8 +129,8 @@ fn restore(image_path: Path, loader: RangeList, verbose: Bool, out: Path?) {
   restoration.restore(edit memory, planned, _ => source.next_page())
 
   // Hibernating again has to give the same image.
-  checksum = image.write(source.frame_count, source.saved, frame => memory.page(frame), _ => {})
-  if checksum != source.checksum() { panic("the restored pages differ from the image's") }
+  again = image.write(source.frame_count, source.saved, frame => memory.page(frame), _ => {})
+  if again.checksum != source.checksum() { panic("the restored pages differ from the image's") }
 
   if out is some(path) {
     dump.save(path, source.frame_count, frame => memory.page(frame))

@@ -82,3 +82,6 @@ pub fn page_of_words(words: [u64]) -> Page {
 
   page
 }
+
+// This gives the claims a name for the calls of `read_page`.
+pub fn fetch<E>(frame: Frame, read_page: fn(Frame) -> Page fails E) -> Page { read_page(frame) }

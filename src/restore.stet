@@ -1,6 +1,6 @@
 // Carries out a plan on a laptop that has just woken.
 import ./final_copy
-import ./memory { Frame, Memory, Page, page_size }
+import ./memory { Frame, Memory, Page, fetch, page_size }
 import ./plan { Laptop, Plan }
 
 // This stands for the loader's code and data.
@@ -72,9 +72,6 @@ fn load<E>(edit memory: Memory, plan: Plan, read_page: fn(Frame) -> Page fails E
     next = home + 1
   }
 }
-
-// This gives the claims a name for the calls of `read_page`.
-fn fetch<E>(home: Frame, read_page: fn(Frame) -> Page fails E) -> Page { read_page(home) }
 
 fn hand_over(edit memory: Memory, plan: Plan) {
   require memory.frame_count() == plan.laptop.frame_count

@@ -1,0 +1,122 @@
+// The hibernation image's format, as the claims about writing and reading it see it. It shares no
+// constant or helper with that code.
+//
+// An image is a series of sections, and its numbers are little-endian:
+//
+//   header   the 8 bytes "HIBSHUF1", and the laptop's number of frames in 8 more
+//   bitmap   a bit for each frame, lowest first, that's set if it was saved, in whole 64-bit words
+//   pages    a section of 4,096 bytes for each saved frame, lowest first
+//
+// Each section is followed by the 4-byte CRC-32C of all the sections so far. So damage is found
+// before the section is used, and so is a page that's out of place or left from an older image.
+import bitset { BitSet }
+import crc
+import ./bitmaps { count_below, is_below }
+import ./memory { Frame, FrameCount }
+
+// The checksum that ends at this offset, or 0 at the start of the file.
+pub spec fn checksum_before(file: [u8], at: Int) -> u32 {
+  if 4 <= at <= file.size { file.load_le32(at - 4) } else { 0 }
+}
+
+// True if the file has a section of this size at this offset, and its checksum is right.
+pub spec fn has_section(file: [u8], at: Int, size: Int) -> Bool {
+  0 <= at
+    and 0 <= size
+    and at + size + 4 <= file.size
+    and checksum_before(file, at + size + 4)
+      == crc.crc32c_of(checksum_before(file, at), file[at..at + size])
+}
+
+pub spec fn has_header(file: [u8], frame_count: FrameCount) -> Bool {
+  opaque
+  has_section(file, 0, 16) and file[..8] == "HIBSHUF1" and file.load_le64(8) == frame_count
+}
+
+pub spec fn has_bitmap(file: [u8], frame_count: FrameCount, saved: BitSet) -> Bool {
+  opaque
+  size = bitmap_bytes(frame_count)
+  has_section(file, 20, size) and is_bitmap_of(file[20..20 + size], saved)
+}
+
+pub spec fn bitmap_bytes(frame_count: FrameCount) -> Int { (frame_count + 63) / 64 * 8 }
+
+pub spec fn is_bitmap_of(bytes: [u8], saved: BitSet) -> Bool {
+  opaque
+  every frame: Int {
+    saved.has(frame)
+      == (0 <= frame
+        and frame / 64 < bytes.size / 8
+        and has_bit(bytes.load_le64(frame / 64 * 8), frame % 64))
+  }
+}
+
+// The offset that follows the header, the bitmap and this many pages.
+pub spec fn offset_after(frame_count: FrameCount, page_count: Int) -> Int {
+  20 + bitmap_bytes(frame_count) + 4 + 4100 * page_count
+}
+
+// True if the file starts with a header, a bitmap and this many pages, all with right checksums.
+pub spec fn starts_image(
+  file: [u8],
+  frame_count: FrameCount,
+  saved: BitSet,
+  page_count: Int,
+) -> Bool {
+  has_header(file, frame_count)
+    and has_bitmap(file, frame_count, saved)
+    and every index in 0..page_count { has_section(file, offset_after(frame_count, index), 4096) }
+}
+
+// True if the file is an undamaged image of these frames, with a page for each and nothing more.
+pub spec fn is_image(file: [u8], frame_count: FrameCount, saved: BitSet) -> Bool {
+  page_count = count_below(saved, frame_count)
+  is_below(saved, frame_count)
+    and starts_image(file, frame_count, saved, page_count)
+    and file.size == offset_after(frame_count, page_count)
+}
+
+// True if this is the page that the file has for a saved frame, after those of the lower ones.
+pub spec fn has_page(
+  file: [u8],
+  frame_count: FrameCount,
+  saved: BitSet,
+  frame: Frame,
+  page: [u8],
+) -> Bool {
+  at = offset_after(frame_count, count_below(saved, frame))
+  at + 4096 <= file.size and file[at..at + 4096] == page
+}
+
+// Adding to a file spoils nothing that it already has.
+pub proof fn growing_keeps_image(
+  file: [u8],
+  longer: [u8],
+  frame_count: FrameCount,
+  saved: BitSet,
+  page_count: Int,
+) {
+  require file.is_prefix_of(longer), starts_image(file, frame_count, saved, page_count)
+  claim starts_image(longer, frame_count, saved, page_count)
+
+  growing_keeps_header(file, longer, frame_count)
+  growing_keeps_section(file, longer, 20, bitmap_bytes(frame_count))
+  prove every index in 0..page_count {
+    has_section(longer, offset_after(frame_count, index), 4096)
+  } by {
+    growing_keeps_section(file, longer, offset_after(frame_count, index), 4096)
+  }
+}
+
+pub proof fn growing_keeps_header(file: [u8], longer: [u8], frame_count: FrameCount) {
+  require file.is_prefix_of(longer), has_header(file, frame_count)
+  claim has_header(longer, frame_count)
+
+  growing_keeps_section(file, longer, 0, 16)
+}
+
+proof fn growing_keeps_section(file: [u8], longer: [u8], at: Int, size: Int) {
+  require file.is_prefix_of(longer), has_section(file, at, size)
+  claim longer[at..at + size] == file[at..at + size]
+  claim has_section(longer, at, size)
+}
