@@ -1,5 +1,6 @@
 // A memory dump is a file with the bytes of every frame in order, and nothing else.
 import io
+import system
 import ./memory { Frame, FrameCount, Page, page_size, zero_page }
 
 pub fn save(path: Path, frame_count: FrameCount, page_in: fn(Frame) -> Page) {
@@ -7,9 +8,20 @@ pub fn save(path: Path, frame_count: FrameCount, page_in: fn(Frame) -> Page) {
 }
 
 pub data WrongSize { expected: Int, actual: Int }
-pub unique type Dump { path: Path, input: io.Reader }
+
+pub unique type Dump { pub readonly path: Path, input: io.Reader }
+  claim @input.name == @path.display() and @input.end == system.no_limit
+
+// The page that a dump has for a frame, or no bytes if it's too short.
+pub spec fn page_in(file: [u8], frame: Frame) -> [u8] {
+  opaque
+  end = 4096 * (frame + 1)
+  if end <= file.size { file[end - 4096..end] } else { [] }
+}
 
 pub fn open(path: Path, frame_count: FrameCount) -> Dump {
+  claim if succeeds { result.path.display() == path.display() }
+
   var input = io.reader(path)
   _ = input.fill(1)  // A folder can be opened, and only fails when it's read.
   actual = input.size() else fail io.error(path, :not_file)
@@ -19,6 +31,12 @@ pub fn open(path: Path, frame_count: FrameCount) -> Dump {
 }
 
 pub fn Dump.page(edit self, frame: Frame) -> Page {
+  claim every file: List<u8> {
+    if succeeds and io.holds(@path.display(), file) { result == page_in(file, frame) }
+  }
+
+  claim never uses files except [files.read]
+
   if not @input.seek(frame * page_size) or @input.fill(page_size) < page_size {
     fail io.error(@path, :changed)
   }

@@ -1,11 +1,11 @@
 import cli
 import io
 import random
-import ./bitmaps
-import ./dump
+import ./dump { Dump }
 import ./image { Image }
-import ./memory { Page, words_per_page, zero_page }
-import ./memory_map
+import ./image_format { has_page, is_image }
+import ./memory { Frame, Page, words_per_page, zero_page }
+import ./memory_map { MemoryMap }
 import ./plan { Laptop, Plan }
 import ./ranges { RangeList }
 import ./report
@@ -109,16 +109,47 @@ fn random_page(edit generator: random.Rng) -> Page {
 }
 
 fn save(map_path: Path, dump_path: Path, out: Path) {
+  claim if succeeds { hibernate returned _ }
+  claim before hibernate(map, source, _) {
+    source.path.display() == dump_path.display() and any io.read_text(path, _) returned text {
+      path == map_path and memory_map.parse(text) returned map
+    }
+  }
+
   refuse_overwrite(map_path, out)
   refuse_overwrite(dump_path, out)
   map = memory_map.parse(io.read_text(map_path))
   var source = dump.open(dump_path, map.frame_count)
-  saved = map.saved()
-  io.save_with(out, add => {
-    _ = image.write(map.frame_count, saved, frame => source.page(frame), add)
-  })
+  io.save_with(out, add => { _ = hibernate(map, edit source, add) })
+  io.write_stdout(report.of_image(map, map.count(:used)))
+}
 
-  io.write_stdout(report.of_image(map, bitmaps.count(saved, map.frame_count)))
+fn hibernate(map: MemoryMap, edit source: Dump, add: fn([u8]) fails io.Error) -> image.Written {
+  claim every ram: List<u8> {
+    if succeeds and io.holds((old source).path.display(), ram) {
+      is_image_of(result.bytes, map, ram)
+    }
+  }
+
+  saved = map.saved()
+  written = image.write(map.frame_count, saved, frame => source.page(frame), add)
+  prove every ram: List<u8> {
+    if io.holds((old source).path.display(), ram) {
+      every memory.fetch(frame, _) returned page { dump.page_in(ram, frame) == page }
+    }
+  }
+
+  written
+}
+
+// True if the file is an image of just the map's used frames, with the pages that a dump has there.
+spec fn is_image_of(file: [u8], map: MemoryMap, ram: [u8]) -> Bool {
+  saved = map.saved()
+  is_image(file, map.frame_count, saved) and every frame: Frame {
+    if map.lists(frame, :used) {
+      has_page(file, map.frame_count, saved, frame, dump.page_in(ram, frame))
+    }
+  }
 }
 
 fn restore(image_path: Path, loader: RangeList, verbose: Bool, out: Path?) {
