@@ -2,9 +2,11 @@
 import bitset { BitSet }
 import crc
 import io
+import system
 import ./bitmaps { count_below, count_grows, is_below }
 import ./image_format {
-  checksum_before, has_page, has_section, is_bitmap_of, is_image, offset_after, starts_image,
+  checksum_before, has_page, has_section, is_bitmap_of, is_image, is_undamaged, offset_after,
+  starts_image,
 }
 import ./memory { Frame, FrameCount, Page, PageCount, fetch, page_size, zero_page }
 
@@ -139,17 +141,46 @@ pub fn records_what_it_adds(before: Written, section: [u8]) -> ProofOnly<Bool> {
   proof_only(written.bytes == before.bytes + added)
 }
 
-// An image whose header, bitmap and size have been checked, and whose pages are still to be read.
+// An image whose header, bitmap and size have been checked. Its pages from `next_frame` on are
+// still to be read.
 pub unique type Image {
   pub readonly frame_count: FrameCount,
   pub readonly saved: BitSet,
+  pub readonly next_frame: Size = 0,
   sections: SectionReader,
+}
+  claim is_below(@saved, @frame_count)
+  claim @sections.input.position() == offset_after(@frame_count, count_below(@saved, @next_frame))
+
+pub spec fn Image.name(self) -> Str { @sections.input.name }
+
+// True if the file has the right size, and is undamaged as far as this has read.
+pub spec fn Image.has_checked(self, file: [u8]) -> Bool {
+  opaque
+  file.size == offset_after(@frame_count, count_below(@saved, @frame_count))
+    and starts_image(file, @frame_count, @saved, count_below(@saved, @next_frame))
+    and @sections.follows(file)
 }
 
 pub fn open(path: Path) -> Image {
-  var input = io.reader(path)
+  claim if succeeds { result.name() == path.display() and result.next_frame == 0 }
+  claim every file: List<u8> {
+    if succeeds and io.holds(path.display(), file) { result.has_checked(file) }
+  }
+
+  // A good image isn't called damaged.
+  claim every file: List<u8> {
+    if io.holds(path.display(), file) and is_undamaged(file) { never fails Damage }
+  }
+
+  claim never panics
+  claim never uses files except [files.read]
+
+  handle = io.open(path)
+  file_size = handle.size()
+  var input = handle.into_reader()
   _ = input.fill(magic.size)
-  file_size = input.size() else fail io.error(path, :not_file)
+  if input.size() is none { fail io.error(path, :not_file) }
   if not input.buffered().starts_with(magic) { fail Damage.not_an_image }
 
   var sections = SectionReader { input }, header = [u8(0); header_size]
@@ -160,7 +191,13 @@ pub fn open(path: Path) -> Image {
   if file_size < size(frame_count, 0) { fail Damage.too_short }
   var bitmap = List.filled(bitmap_size(frame_count), u8(0))
   sections.read(edit bitmap, :bad_bitmap)
-  saved = BitSet.of_words(bitmap.load_le64s(word => word))
+  saved = decode_bitmap(bitmap)
+  prove every file: List<u8> {
+    if io.holds(path.display(), file) and is_undamaged(file) { is_image(file, frame_count, saved) }
+  } by {
+    image_format.bitmap_is_unambiguous(file, frame_count, saved)
+  }
+
   if saved.first_from(frame_count) is not none { fail Damage.bad_bitmap }
 
   expected_size = size(frame_count, bitmaps.count(saved, frame_count))
@@ -169,9 +206,40 @@ pub fn open(path: Path) -> Image {
   Image { frame_count, saved, sections }
 }
 
-pub fn Image.next_page(edit self) -> Page {
+fn decode_bitmap(bitmap: [u8]) -> BitSet {
+  require bitmap.size % 8 == 0
+  claim is_bitmap_of(bitmap, result)
+
+  BitSet.of_words(bitmap.load_le64s(word => word))
+}
+
+// The file is read in order, so this has to be the lowest saved frame that hasn't been read.
+pub fn Image.page(edit self, frame: Frame) -> Page {
+  require @saved.first_from(@next_frame) == frame
+  claim if succeeds { @next_frame == frame + 1 }
+  claim @name() == (old self).name()
+  claim every file: List<u8> {
+    if succeeds and io.holds(@name(), file) and (old self).has_checked(file) {
+      @has_checked(file) and has_page(file, @frame_count, @saved, frame, result)
+    }
+  }
+
+  claim every file: List<u8> {
+    if io.holds(@name(), file)
+        and (old self).has_checked(file)
+        and is_image(file, @frame_count, @saved) {
+      never fails Damage
+    }
+  }
+
+  claim never panics
+
+  proof count_grows(@saved, @next_frame, frame)
+  proof count_grows(@saved, frame + 1, @frame_count)
+  prove count_below(@saved, frame + 1) == count_below(@saved, @next_frame) + 1
   var page = zero_page
   @sections.read(edit page, :bad_page)
+  @next_frame = frame + 1
   page
 }
 
@@ -179,8 +247,32 @@ pub fn Image.next_page(edit self) -> Page {
 pub fn Image.checksum(self) -> u32 { @sections.checksum }
 
 unique type SectionReader { input: io.Reader, checksum: u32 = 0 }
+  claim @input.end == system.no_limit
+
+// True if the checksum so far is the one that the file has just before the next section.
+spec fn SectionReader.follows(self, file: [u8]) -> Bool {
+  @checksum == checksum_before(file, @input.position())
+}
 
 fn SectionReader.read(edit self, edit section: [u8], damage: Damage) {
+  spec start = (old @input).position()
+  spec end = start + (old section).size
+  claim @input.name == old @input.name
+  claim @input.position() == if succeeds { end + checksum_size } else { start }
+  claim every file: List<u8> {
+    if succeeds and io.holds(@input.name, file) and (old self).follows(file) {
+      has_section(file, start, section.size) and section == file[start..end] and @follows(file)
+    }
+  }
+
+  claim every file: List<u8> {
+    if io.holds(@input.name, file)
+        and (old self).follows(file)
+        and has_section(file, start, section.size) {
+      never fails Damage
+    }
+  }
+
   if @input.fill(section.size + checksum_size) < section.size + checksum_size {
     fail Damage.too_short
   }

@@ -1,4 +1,6 @@
+import sim
 import system { FakeDisk }
+import tasks
 import ./memory { max_frames }
 
 with Fs, Disk, FileInfo, FileControl = FakeDisk.new()
@@ -18,7 +20,7 @@ fn opened(bytes: [u8]) -> Image {
 
 fn pages_in(bytes: [u8]) -> List<Page> {
   var image = opened(bytes)
-  List.filled_by(image.saved.count(), _ => image.next_page())
+  image.saved.list().map(frame => image.page(frame))
 }
 
 // Returns an image with right checksums, whatever its header and bitmap say.
@@ -72,6 +74,15 @@ test "a flipped bit is found in any byte" {
 test "pages that changed places are found" {
   good = encoded(10, [1, 9])
   expect pages_in(concat([good[..32], good[4132..], good[32..4132]])) fails Damage.bad_page
+}
+
+test "asking for a page out of turn panics, and never gives another frame's" {
+  frame = each(0, 9)
+  sim.allow_panics(1)
+  expect tasks.isolated(() => {
+    var image = opened(encoded(10, [1, 9]))
+    _ = image.page(frame)
+  }) fails tasks.StopReport { reason: :panic, .. }
 }
 
 test "a wrong size is found before any page is read" {

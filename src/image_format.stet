@@ -76,6 +76,13 @@ pub spec fn is_image(file: [u8], frame_count: FrameCount, saved: BitSet) -> Bool
     and file.size == offset_after(frame_count, page_count)
 }
 
+pub spec fn is_undamaged(file: [u8]) -> Bool {
+  opaque
+  any frame_count: FrameCount {
+    any saved: BitSet { is_image(file, frame_count, saved) }
+  }
+}
+
 // True if this is the page that the file has for a saved frame, after those of the lower ones.
 pub spec fn has_page(
   file: [u8],
@@ -119,4 +126,22 @@ proof fn growing_keeps_section(file: [u8], longer: [u8], at: Int, size: Int) {
   require file.is_prefix_of(longer), has_section(file, at, size)
   claim longer[at..at + size] == file[at..at + size]
   claim has_section(longer, at, size)
+}
+
+// A header and a bitmap can only be read in one way, so an undamaged file goes on as they say.
+pub proof fn bitmap_is_unambiguous(file: [u8], frame_count: FrameCount, saved: BitSet) {
+  require is_undamaged(file), starts_image(file, frame_count, saved, 0)
+  claim is_image(file, frame_count, saved)
+
+  prove every other: BitSet {
+    if is_image(file, frame_count, other) { is_image(file, frame_count, saved) }
+  } by {
+    bitmaps_agree(file, frame_count, saved, other)
+  }
+}
+
+pub proof fn bitmaps_agree(file: [u8], frame_count: FrameCount, saved: BitSet, other: BitSet) {
+  require has_bitmap(file, frame_count, saved), has_bitmap(file, frame_count, other)
+  claim every frame: Int { saved.has(frame) == other.has(frame) }
+  claim every end: Size { count_below(saved, end) == count_below(other, end) }
 }

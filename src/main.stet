@@ -157,7 +157,9 @@ fn restore(image_path: Path, loader: RangeList, verbose: Bool, out: Path?) {
   var source = image.open(image_path)
   planned = report_and_plan(source, loader, verbose)
   var memory = restoration.wake(planned.laptop)
-  restoration.restore(edit memory, planned, _ => source.next_page())
+
+  // allow(slow-guard): checking the order of the pages takes one pass over the bitmap in all.
+  restoration.restore(edit memory, planned, frame => source.page(frame))
 
   // Hibernating again has to give the same image.
   again = image.write(source.frame_count, source.saved, frame => memory.page(frame), _ => {})
