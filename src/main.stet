@@ -1,10 +1,11 @@
 import cli
 import io
 import random
-import ./dump { Dump }
+import ./dump
+import ./hibernation { has_used_pages, hibernate, is_image_of, resume }
 import ./image { Image }
-import ./image_format { has_page, is_image }
-import ./memory { Frame, Page, words_per_page, zero_page }
+import ./image_format { is_undamaged }
+import ./memory { Memory, Page, words_per_page, zero_page }
 import ./memory_map { MemoryMap }
 import ./plan { Laptop, Plan }
 import ./ranges { RangeList }
@@ -124,54 +125,53 @@ fn save(map_path: Path, dump_path: Path, out: Path) {
   io.write_stdout(report.of_image(map, map.count(:used)))
 }
 
-fn hibernate(map: MemoryMap, edit source: Dump, add: fn([u8]) fails io.Error) -> image.Written {
-  claim every ram: List<u8> {
-    if succeeds and io.holds((old source).path.display(), ram) {
-      is_image_of(result.bytes, map, ram)
-    }
-  }
-
-  saved = map.saved()
-  written = image.write(map.frame_count, saved, frame => source.page(frame), add)
-  prove every ram: List<u8> {
-    if io.holds((old source).path.display(), ram) {
-      every memory.fetch(frame, _) returned page { dump.page_in(ram, frame) == page }
-    }
-  }
-
-  written
-}
-
-// True if the file is an image of just the map's used frames, with the pages that a dump has there.
-spec fn is_image_of(file: [u8], map: MemoryMap, ram: [u8]) -> Bool {
-  saved = map.saved()
-  is_image(file, map.frame_count, saved) and every frame: Frame {
-    if map.lists(frame, :used) {
-      has_page(file, map.frame_count, saved, frame, dump.page_in(ram, frame))
-    }
-  }
-}
-
 fn restore(image_path: Path, loader: RangeList, verbose: Bool, out: Path?) {
   if out is some(path) { refuse_overwrite(image_path, path) }
-  var source = image.open(image_path)
-  planned = report_and_plan(source, loader, verbose)
-  var memory = restoration.wake(planned.laptop)
-
-  // allow(slow-guard): checking the order of the pages takes one pass over the bitmap in all.
-  restoration.restore(edit memory, planned, frame => source.page(frame))
-
-  // Hibernating again has to give the same image.
-  again = image.write(source.frame_count, source.saved, frame => memory.page(frame), _ => {})
-  if again.checksum != source.checksum() { panic("the restored pages differ from the image's") }
-
+  memory = wake_from(image_path, loader, verbose)
   if out is some(path) {
-    dump.save(path, source.frame_count, frame => memory.page(frame))
+    dump.save(path, memory.frame_count(), frame => memory.page(frame))
   }
 
   io.write_stdout(
     "Restored. Every saved page is in its original frame, and the checksum matches.\n"
   )
+}
+
+fn wake_from(image_path: Path, loader: RangeList, verbose: Bool) -> Memory {
+  // Every page that was saved is in its original frame, with its original bytes.
+  claim every file: List<u8> {
+    every map: MemoryMap {
+      every ram: List<u8> {
+        if succeeds and io.holds(image_path.display(), file) and is_image_of(file, map, ram) {
+          has_used_pages(result, map, ram)
+        }
+      }
+    }
+  }
+
+  // An image is refused if it's damaged, and isn't called damaged otherwise.
+  claim every file: List<u8> {
+    if io.holds(image_path.display(), file) {
+      if is_undamaged(file) { never fails image.Damage } else { fails }
+    }
+  }
+
+  claim if fails plan.NoRoom(_) { resume never called }
+  claim if fails { restoration.hand_over never called }
+  claim before resume(_, planned) {
+    last report_and_plan returned reported and identical(reported, planned)
+  }
+
+  claim never uses files except [files.read]
+
+  var source = image.open(image_path)
+  planned = report_and_plan(source, loader, verbose)
+  memory = resume(edit source, planned)
+
+  // Hibernating again has to give the same image.
+  again = image.write(source.frame_count, source.saved, frame => memory.page(frame), _ => {})
+  if again.checksum != source.checksum() { panic("the restored pages differ from the image's") }
+  memory
 }
 
 // The report comes first, so that a refusal shows where the memory would have gone.

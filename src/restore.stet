@@ -8,6 +8,9 @@ const loader_page: Page = [0xcc; page_size]
 
 // Returns memory as it is on waking, with zeros in every frame but the loader's.
 pub fn wake(laptop: Laptop) -> Memory {
+  claim result.frame_count() == laptop.frame_count
+  claim never panics
+
   var memory = Memory(laptop.frame_count)
   for frame in laptop.loader.iter() { memory.write(frame, loader_page) }
   memory
@@ -28,11 +31,21 @@ pub fn restore<E>(edit memory: Memory, plan: Plan, read_page: fn(Frame) -> Page 
     every fetch(home, _) returned page { memory.at(home) == page }
   }
 
+  claim before fetch(home, _) { is_next(plan.laptop, home) }
+
   // If a page can't be read, the loader is still there to say so.
   claim if fails { is_loader_intact(plan.laptop, old memory, memory) }
+  claim if fails { hand_over never called }
 
   load(edit memory, plan, read_page)
   hand_over(edit memory, plan)
+}
+
+// True if this is the lowest saved frame whose page hasn't been read.
+spec fn is_next(laptop: Laptop, home: Frame) -> Bool {
+  laptop.saved.has(home) and every other: Frame {
+    (fetch(other, _) returned _) == (other < home and laptop.saved.has(other))
+  }
 }
 
 pub spec fn is_loader_intact(laptop: Laptop, before: Memory, memory: Memory) -> Bool {

@@ -1,0 +1,118 @@
+// Joins the files to the rest: a dump goes into an image, and an image goes back into memory.
+//
+// A claim with `io.holds` is about a file that no other program changes while it's read.
+import bitset { BitSet }
+import io
+import ./bitmaps
+import ./dump { Dump }
+import ./image { Damage, Image }
+import ./image_format { has_page, is_image }
+import ./memory { Frame, Memory, fetch }
+import ./memory_map { MemoryMap }
+import ./plan { Plan }
+import ./restore
+
+// True if the file is an image of just the map's used frames, with the pages that a dump has there.
+pub spec fn is_image_of(file: [u8], map: MemoryMap, ram: [u8]) -> Bool {
+  saved = map.saved()
+  is_image(file, map.frame_count, saved) and every frame: Frame {
+    if map.lists(frame, :used) {
+      has_page(file, map.frame_count, saved, frame, dump.page_in(ram, frame))
+    }
+  }
+}
+
+pub fn hibernate(map: MemoryMap, edit source: Dump, add: fn([u8]) fails io.Error) -> image.Written {
+  claim every ram: List<u8> {
+    if succeeds and io.holds((old source).path.display(), ram) {
+      is_image_of(result.bytes, map, ram)
+    }
+  }
+
+  saved = map.saved()
+  written = image.write(map.frame_count, saved, frame => source.page(frame), add)
+  prove every ram: List<u8> {
+    if io.holds((old source).path.display(), ram) {
+      every fetch(frame, _) returned page { dump.page_in(ram, frame) == page }
+    }
+  }
+
+  written
+}
+
+// True if the file is an undamaged image, and memory has each of its pages in that page's frame.
+pub spec fn is_restored(memory: Memory, file: [u8], saved: BitSet) -> Bool {
+  is_image(file, memory.frame_count(), saved) and every frame: Frame {
+    if saved.has(frame) {
+      has_page(file, memory.frame_count(), saved, frame, memory.at(frame))
+    }
+  }
+}
+
+// Wakes a laptop, and carries out the plan that was made for this image.
+pub fn resume(edit source: Image, plan: Plan) -> Memory {
+  spec laptop = plan.laptop
+  spec opened = old source
+  proved require source.next_frame == 0 and source.frame_count == laptop.frame_count
+  proved require identical(source.saved, laptop.saved)
+  claim if succeeds { result.frame_count() == laptop.frame_count }
+  claim every file: List<u8> {
+    if succeeds and io.holds(opened.name(), file) and opened.has_checked(file) {
+      is_restored(result, file, laptop.saved)
+    }
+  }
+
+  claim every file: List<u8> {
+    if io.holds(opened.name(), file)
+        and opened.has_checked(file)
+        and is_image(file, laptop.frame_count, laptop.saved) {
+      never fails Damage
+    }
+  }
+
+  claim if fails { restore.hand_over never called }
+  claim never panics
+
+  var memory = restore.wake(plan.laptop)
+
+  // allow(slow-guard): checking the order of the pages takes one pass over the bitmap in all.
+  restore.restore(edit memory, plan, frame => source.page(frame))
+
+  // No saved page is left unread, so the whole file has been checked.
+  prove every fetch(frame, _) returned _ { frame < source.next_frame }
+  proof bitmaps.count_grows(
+    laptop.saved,
+    min(source.next_frame, laptop.frame_count),
+    max(source.next_frame, laptop.frame_count),
+  )
+  prove every file: List<u8> {
+    if io.holds(opened.name(), file) and opened.has_checked(file) { source.has_checked(file) }
+  }
+
+  prove every file: List<u8> {
+    if io.holds(opened.name(), file) and opened.has_checked(file) {
+      every fetch(frame, _) returned page {
+        has_page(file, laptop.frame_count, laptop.saved, frame, page)
+      }
+    }
+  }
+
+  memory
+}
+
+// What's restored from a laptop's image is what the laptop had in each used frame.
+pub proof fn round_trip(ram: [u8], map: MemoryMap, file: [u8], saved: BitSet, memory: Memory) {
+  require is_image_of(file, map, ram), is_restored(memory, file, saved)
+
+  about is_image_of(file, map, ram), is_restored(memory, file, saved)
+  claim has_used_pages(memory, map, ram)
+
+  prove memory.frame_count() == map.frame_count
+  image_format.bitmaps_agree(file, map.frame_count, saved, map.saved())
+}
+
+pub spec fn has_used_pages(memory: Memory, map: MemoryMap, ram: [u8]) -> Bool {
+  every frame: Frame {
+    if map.lists(frame, :used) { memory.at(frame) == dump.page_in(ram, frame) }
+  }
+}
