@@ -37,6 +37,10 @@ test "the format, worked by hand" {
   expect bytes.starts_with("HIBSHUF1") and bytes[8..16] == [10, 0, 0, 0, 0, 0, 0, 0]
   expect bytes[20..28] == [0b10, 0b10, 0, 0, 0, 0, 0, 0]
   expect bytes[32..4128] == sample_page(1) and bytes[4132..8228] == sample_page(9)
+
+  // These came from another implementation of CRC-32C.
+  expect [16, 28, 4128, 8228].map(at => Int(bytes.load_le32(at)))
+    == [0xd99d_fffe, 0x2f0e_181c, 0xcdc2_fe48, 0x64eb_0942]
 }
 
 test "an image reads back" (frames: List<u8>, unsaved_above: u8) {
@@ -74,6 +78,12 @@ test "a flipped bit is found in any byte" {
 test "pages that changed places are found" {
   good = encoded(10, [1, 9])
   expect pages_in(concat([good[..32], good[4132..], good[32..4132]])) fails Damage.bad_page
+}
+
+test "a page that's left from an older image is found" {
+  var older = List<u8>()
+  _ = write(10, BitSet.of([1, 9]), _ => zero_page, piece => older.extend(piece))
+  expect pages_in(concat([encoded(10, [1, 9])[..4132], older[4132..]])) fails Damage.bad_page
 }
 
 test "asking for a page out of turn panics, and never gives another frame's" {

@@ -14,6 +14,8 @@ import crc
 import ./bitmaps { count_below, is_below }
 import ./memory { Frame, FrameCount }
 
+part proofs/image_format
+
 // The checksum that ends at this offset, or 0 at the start of the file.
 pub spec fn checksum_before(file: [u8], at: Int) -> u32 {
   if 4 <= at <= file.size { file.load_le32(at - 4) } else { 0 }
@@ -93,55 +95,4 @@ pub spec fn has_page(
 ) -> Bool {
   at = offset_after(frame_count, count_below(saved, frame))
   at + 4096 <= file.size and file[at..at + 4096] == page
-}
-
-// Adding to a file spoils nothing that it already has.
-pub proof fn growing_keeps_image(
-  file: [u8],
-  longer: [u8],
-  frame_count: FrameCount,
-  saved: BitSet,
-  page_count: Int,
-) {
-  require file.is_prefix_of(longer), starts_image(file, frame_count, saved, page_count)
-  claim starts_image(longer, frame_count, saved, page_count)
-
-  growing_keeps_header(file, longer, frame_count)
-  growing_keeps_section(file, longer, 20, bitmap_bytes(frame_count))
-  prove every index in 0..page_count {
-    has_section(longer, offset_after(frame_count, index), 4096)
-  } by {
-    growing_keeps_section(file, longer, offset_after(frame_count, index), 4096)
-  }
-}
-
-pub proof fn growing_keeps_header(file: [u8], longer: [u8], frame_count: FrameCount) {
-  require file.is_prefix_of(longer), has_header(file, frame_count)
-  claim has_header(longer, frame_count)
-
-  growing_keeps_section(file, longer, 0, 16)
-}
-
-proof fn growing_keeps_section(file: [u8], longer: [u8], at: Int, size: Int) {
-  require file.is_prefix_of(longer), has_section(file, at, size)
-  claim longer[at..at + size] == file[at..at + size]
-  claim has_section(longer, at, size)
-}
-
-// A header and a bitmap can only be read in one way, so an undamaged file goes on as they say.
-pub proof fn bitmap_is_unambiguous(file: [u8], frame_count: FrameCount, saved: BitSet) {
-  require is_undamaged(file), starts_image(file, frame_count, saved, 0)
-  claim is_image(file, frame_count, saved)
-
-  prove every other: BitSet {
-    if is_image(file, frame_count, other) { is_image(file, frame_count, saved) }
-  } by {
-    bitmaps_agree(file, frame_count, saved, other)
-  }
-}
-
-pub proof fn bitmaps_agree(file: [u8], frame_count: FrameCount, saved: BitSet, other: BitSet) {
-  require has_bitmap(file, frame_count, saved), has_bitmap(file, frame_count, other)
-  claim every frame: Int { saved.has(frame) == other.has(frame) }
-  claim every end: Size { count_below(saved, end) == count_below(other, end) }
 }

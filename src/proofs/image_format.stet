@@ -1,0 +1,109 @@
+part of image_format
+
+// Adding to a file spoils nothing that it already has.
+pub proof fn growing_keeps_image(
+  file: [u8],
+  longer: [u8],
+  frame_count: FrameCount,
+  saved: BitSet,
+  page_count: Int,
+) {
+  require file.is_prefix_of(longer), starts_image(file, frame_count, saved, page_count)
+  claim starts_image(longer, frame_count, saved, page_count)
+
+  growing_keeps_header(file, longer, frame_count)
+  growing_keeps_section(file, longer, 20, bitmap_bytes(frame_count))
+  prove every index in 0..page_count {
+    has_section(longer, offset_after(frame_count, index), 4096)
+  } by {
+    growing_keeps_section(file, longer, offset_after(frame_count, index), 4096)
+  }
+}
+
+pub proof fn growing_keeps_header(file: [u8], longer: [u8], frame_count: FrameCount) {
+  require file.is_prefix_of(longer), has_header(file, frame_count)
+  claim has_header(longer, frame_count)
+
+  growing_keeps_section(file, longer, 0, 16)
+}
+
+proof fn growing_keeps_section(file: [u8], longer: [u8], at: Int, size: Int) {
+  require file.is_prefix_of(longer), has_section(file, at, size)
+  claim longer[at..at + size] == file[at..at + size]
+  claim has_section(longer, at, size)
+}
+
+// A header and a bitmap can only be read in one way, so an undamaged file goes on as they say.
+pub proof fn bitmap_is_unambiguous(file: [u8], frame_count: FrameCount, saved: BitSet) {
+  require is_undamaged(file), starts_image(file, frame_count, saved, 0)
+  claim is_image(file, frame_count, saved)
+
+  prove every other: BitSet {
+    if is_image(file, frame_count, other) { is_image(file, frame_count, saved) }
+  } by {
+    bitmaps_agree(file, frame_count, saved, other)
+  }
+}
+
+pub proof fn bitmaps_agree(file: [u8], frame_count: FrameCount, saved: BitSet, other: BitSet) {
+  require has_bitmap(file, frame_count, saved), has_bitmap(file, frame_count, other)
+  claim every frame: Int { saved.has(frame) == other.has(frame) }
+  claim every end: Size { count_below(saved, end) == count_below(other, end) }
+}
+
+// Changing any one byte of an image always leaves a damaged one.
+pub proof fn changed_byte_is_damage(
+  file: [u8],
+  frame_count: FrameCount,
+  saved: BitSet,
+  at: Size,
+  byte: u8,
+) {
+  require is_image(file, frame_count, saved), at < file.size, byte != file[at]
+  claim not is_undamaged(file.with_item_at(at, byte))
+
+  // The sections before the change still say where the changed one is.
+  changed = file.with_item_at(at, byte)
+  change_spoils_its_section(file, at, byte, 0, 16)
+  if at < 20 { return }
+  prove has_header(changed, frame_count)
+
+  change_spoils_its_section(file, at, byte, 20, bitmap_bytes(frame_count))
+  if at < offset_after(frame_count, 0) { return }
+  prove has_bitmap(changed, frame_count, saved)
+
+  index = (at - offset_after(frame_count, 0)) / 4100
+  change_spoils_its_section(file, at, byte, offset_after(frame_count, index), 4096)
+  if is_undamaged(changed) { bitmap_is_unambiguous(changed, frame_count, saved) }
+}
+
+proof fn change_spoils_its_section(file: [u8], at: Int, byte: u8, start: Int, size: Int) {
+  require has_section(file, start, size), start <= at < file.size, byte != file[at]
+
+  spec changed = file.with_item_at(at, byte)
+  spec end = start + size
+  claim has_section(changed, start, size) == (at >= end + 4)
+  claim if at >= end { changed[start..end] == file[start..end] }
+
+  prove checksum_before(changed, start) == checksum_before(file, start)
+  if at < end {
+    prove changed[start..end] == file[start..end].with_item_at(at - start, byte)
+    crc.crc32c_shows_change(checksum_before(file, start), file[start..end], at - start, byte)
+  } else {
+    prove changed[start..end] == file[start..end]
+  }
+}
+
+// So does cutting it short or adding to it, since no image starts with another.
+pub proof fn changed_size_is_damage(
+  file: [u8],
+  frame_count: FrameCount,
+  saved: BitSet,
+  longer: [u8],
+) {
+  require is_image(file, frame_count, saved), file.is_prefix_of(longer), file.size < longer.size
+  claim not is_undamaged(longer)
+
+  growing_keeps_image(file, longer, frame_count, saved, 0)
+  if is_undamaged(longer) { bitmap_is_unambiguous(longer, frame_count, saved) }
+}
