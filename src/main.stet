@@ -56,6 +56,9 @@ type OutputIsInput {}
 type LoaderOutsideMemory { last_frame: Int }
 
 fn main() -> u8 {
+  // No argument and no file's bytes can fail a guard anywhere in the program.
+  claim never panics except [restored_pages_differ]
+
   command = cli.read<Command>("shuffle") catch e { return cli.report(e) }
   run(command) catch e {
     return match e {
@@ -170,9 +173,11 @@ fn wake_from(image_path: Path, loader: RangeList, verbose: Bool) -> Memory {
 
   // Hibernating again has to give the same image.
   again = image.write(source.frame_count, source.saved, frame => memory.page(frame), _ => {})
-  if again.checksum != source.checksum() { panic("the restored pages differ from the image's") }
+  if again.checksum != source.checksum() { restored_pages_differ() }
   memory
 }
+
+fn restored_pages_differ() -> never { panic("the restored pages differ from the image's") }
 
 // The report comes first, so that a refusal shows where the memory would have gone.
 fn report_and_plan(source: Image, loader: RangeList, verbose: Bool) -> Plan {
