@@ -5,8 +5,8 @@ import io
 import system
 import ./bitmaps { count_below, count_grows, is_below }
 import ./image_format {
-  checksum_before, has_page, has_section, is_bitmap_of, is_image, is_undamaged, offset_after,
-  starts_image,
+  checksum_before, has_header, has_page, has_section, is_bitmap_of, is_image, is_undamaged,
+  offset_after, starts_image,
 }
 import ./memory { Frame, FrameCount, Page, PageCount, fetch, page_size, zero_page }
 
@@ -176,16 +176,10 @@ pub fn open(path: Path) -> Image {
   claim never panics
   claim never uses files except [files.read]
 
-  handle = io.open(path)
+  handle = open_regular_file(path)
   file_size = handle.size()
-  var input = handle.into_reader()
-  _ = input.fill(magic.size)
-  if input.size() is none { fail io.error(path, :not_file) }
-  if not input.buffered().starts_with(magic) { fail Damage.not_an_image }
-
-  var sections = SectionReader { input }, header = [u8(0); header_size]
-  sections.read(edit header, :bad_header)
-  frame_count = FrameCount.of(header.load_le64(magic.size)) else fail Damage.bad_header
+  var sections = SectionReader { input: handle.into_reader() }
+  frame_count = sections.read_header()
 
   // This stops a small file from asking for a huge bitmap.
   if file_size < size(frame_count, 0) { fail Damage.too_short }
@@ -204,6 +198,17 @@ pub fn open(path: Path) -> Image {
   if file_size < expected_size { fail Damage.too_short }
   if file_size > expected_size { fail Damage.too_long }
   Image { frame_count, saved, sections }
+}
+
+fn open_regular_file(path: Path) -> io.File {
+  claim if succeeds { result.name == path.display() }
+
+  file = io.open(path)
+  match file.stat().kind {
+    :file => file
+    :folder => fail io.error(path, :is_folder)
+    else => fail io.error(path, :not_file)
+  }
 }
 
 fn decode_bitmap(bitmap: [u8]) -> BitSet {
@@ -252,6 +257,27 @@ unique type SectionReader { input: io.Reader, checksum: u32 = 0 }
 // True if the checksum so far is the one that the file has just before the next section.
 spec fn SectionReader.follows(self, file: [u8]) -> Bool {
   @checksum == checksum_before(file, @input.position())
+}
+
+fn SectionReader.read_header(edit self) -> FrameCount {
+  proved require @input.position() == 0 and @checksum == 0
+  claim @input.name == old @input.name
+  claim if succeeds { @input.position() == header_size + checksum_size }
+  claim every file: List<u8> {
+    if succeeds and io.holds(@input.name, file) { has_header(file, result) and @follows(file) }
+  }
+
+  claim every file: List<u8> {
+    every frame_count: FrameCount {
+      if io.holds(@input.name, file) and has_header(file, frame_count) { never fails Damage }
+    }
+  }
+
+  _ = @input.fill(magic.size)
+  if not @input.buffered().starts_with(magic) { fail Damage.not_an_image }
+  var header = [u8(0); header_size]
+  @read(edit header, :bad_header)
+  FrameCount.of(header.load_le64(magic.size)) else fail Damage.bad_header
 }
 
 fn SectionReader.read(edit self, edit section: [u8], damage: Damage) {
