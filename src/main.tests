@@ -1,6 +1,7 @@
 import server/scenarios {
   CommandResult, check_all_or_nothing, read_file_bytes, run_command, write_file,
 }
+import ./samples { Role }
 
 const sample_map = "0-3 used\n4-9 reloadable\n10-11 used\n12-15 free\n"
 
@@ -138,6 +139,53 @@ test "every used page comes back, wherever the loader is" with scenarios {
     for frame in [0, 1, 2, 3, 10, 11] {
       expect woken[frame * 4096..][..4096] == ram[frame * 4096..][..4096]
     }
+  })
+}
+
+type Roles = List<Role> where it.size <= 80
+
+// This knows that a small laptop's final copy takes five frames besides those of the waiting pages.
+test "any small laptop comes back or is refused, as a plain count says" (
+  scattered: Roles,
+  extra: u8,
+) with scenarios {
+  roles = scattered + List.filled(extra % 16, Role.safe) + [Role.loader]
+  var map = "", loader = List<Text>()
+  for frame, role in roles {
+    kind = if role.is_saved { "used" } else if frame % 2 == 0 { "free" } else { "reloadable" }
+    map.add("{frame} {kind}\n")
+    if role.is_loader { loader.insert(0, "{frame}") }
+  }
+
+  blocked = roles.count(role => role is :blocked)
+  needed = if blocked == 0 { 0 } else { blocked + 5 }
+  fits = needed <= roles.count(role => role is :safe)
+  scenarios.run(main, autostart: false, files: [("map", map)], () => {
+    expect run_command("fill map -o ram").exit_code == 0
+    expect run_command("save map ram -o image").exit_code == 0
+    restored = run_command("restore image --loader {loader.join(",")} -o woken")
+    expect restored.exit_code == if fits { 0 } else { 1 }
+    expect (read_file_bytes("woken") is not none) == fits
+    if not fits { return }
+
+    (woken, ram) = (bytes_of("woken"), bytes_of("ram"))
+    expect woken.size == ram.size
+    for frame, role in roles {
+      page = woken[frame * 4096..][..4096]
+      match role {
+        :home | :blocked => expect page == ram[frame * 4096..][..4096]
+        :loader => expect page.all(byte => byte == 0xcc)
+        :safe =>
+          expect (page != zero_page) == (roles[..frame].count(lower => lower is :safe) < needed)
+      }
+    }
+  })
+}
+
+test "whatever fails, a restored dump is the old file or the whole new one" with scenarios {
+  with_image(() => {
+    write_file("woken", "old")
+    check_all_or_nothing("restore image --loader 2-4,10 -o woken")
   })
 }
 
