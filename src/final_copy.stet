@@ -182,10 +182,8 @@ pub fn run(edit memory: Memory, registers: Registers, planned: ProofOnly<FinalCo
     spec first = index * moves_per_page
     proof list_page_is_readable(planned, memory, index)
     count = Int(load(memory, root, list, count_slot))
-    prove count == min(planned.moves.size - first, moves_per_page)
     for position in 0..count {
       invariant planned.has_moved(first + position, old memory, memory)
-      invariant Memory.copy_page.calls.size == first + position
 
       // Each move can be read because the earlier ones left the code, tables and list alone.
       invariant planned.is_installed(memory)

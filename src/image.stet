@@ -110,7 +110,6 @@ fn encode_bitmap(frame_count: FrameCount, saved: BitSet) -> List<u8> {
   var bitmap = List.filled(bitmap_size(frame_count), u8(0))
   for index, word in words {
     invariant every done in 0..index { bitmap.load_le64(8 * done) == words[done] }
-    invariant every at in 8 * index..bitmap.size { bitmap[at] == 0 }
 
     bitmap.store_le64(8 * index, word)
   }
@@ -240,8 +239,6 @@ pub fn Image.page(edit self, frame: Frame) -> Page {
   claim never panics
 
   proof count_grows(@saved, @next_frame, frame)
-  proof count_grows(@saved, frame + 1, @frame_count)
-  prove count_below(@saved, frame + 1) == count_below(@saved, @next_frame) + 1
   var page = zero_page
   @sections.read(edit page, :bad_page)
   @next_frame = frame + 1

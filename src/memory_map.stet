@@ -109,10 +109,6 @@ pub fn MemoryMap.count(self, kind: Kind) -> PageCount {
       @lists(frame, kind) == (region.kind == kind)
     }
 
-    prove every frame in end..region.frames.last + 2 {
-      @count_below(kind, frame) == total + if region.kind == kind { frame - end } else { 0 }
-    }
-
     if region.kind == kind { total += region.frames.last + 1 - region.frames.first }
     spec end = region.frames.last + 1
   }

@@ -146,6 +146,8 @@ pub proof fn tables_map(memory: Memory, tables: [Frame], frame: Frame) {
   entry_reads_back(tables[directory])
   entry_reads_back(huge_page * 512)
   prove is_table(memory.at(tables[directory]), tables, frame_count, directory)
+
+  // These are the three entries that the walk reads, from the root down.
   prove word_at(memory.at(tables[0]), slot_of(address, 39)) == table_entry(tables[pointer_table])
   prove word_at(memory.at(tables[pointer_table]), slot_of(address, 30))
     == table_entry(tables[directory])

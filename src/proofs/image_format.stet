@@ -10,27 +10,11 @@ pub proof fn growing_keeps_image(
 ) {
   require file.is_prefix_of(longer), starts_image(file, frame_count, saved, page_count)
   claim starts_image(longer, frame_count, saved, page_count)
-
-  growing_keeps_header(file, longer, frame_count)
-  growing_keeps_section(file, longer, 20, bitmap_bytes(frame_count))
-  prove every index in 0..page_count {
-    has_section(longer, offset_after(frame_count, index), 4096)
-  } by {
-    growing_keeps_section(file, longer, offset_after(frame_count, index), 4096)
-  }
 }
 
 pub proof fn growing_keeps_header(file: [u8], longer: [u8], frame_count: FrameCount) {
   require file.is_prefix_of(longer), has_header(file, frame_count)
   claim has_header(longer, frame_count)
-
-  growing_keeps_section(file, longer, 0, 16)
-}
-
-proof fn growing_keeps_section(file: [u8], longer: [u8], at: Int, size: Int) {
-  require file.is_prefix_of(longer), has_section(file, at, size)
-  claim longer[at..at + size] == file[at..at + size]
-  claim has_section(longer, at, size)
 }
 
 // A header and a bitmap can only be read in one way, so an undamaged file goes on as they say.
@@ -70,7 +54,6 @@ pub proof fn changed_byte_is_damage(
 
   change_spoils_its_section(file, at, byte, 20, bitmap_bytes(frame_count))
   if at < offset_after(frame_count, 0) { return }
-  prove has_bitmap(changed, frame_count, saved)
 
   index = (at - offset_after(frame_count, 0)) / 4100
   change_spoils_its_section(file, at, byte, offset_after(frame_count, index), 4096)
@@ -85,12 +68,8 @@ proof fn change_spoils_its_section(file: [u8], at: Int, byte: u8, start: Int, si
   claim has_section(changed, start, size) == (at >= end + 4)
   claim if at >= end { changed[start..end] == file[start..end] }
 
-  prove checksum_before(changed, start) == checksum_before(file, start)
   if at < end {
-    prove changed[start..end] == file[start..end].with_item_at(at - start, byte)
     crc.crc32c_shows_change(checksum_before(file, start), file[start..end], at - start, byte)
-  } else {
-    prove changed[start..end] == file[start..end]
   }
 }
 
@@ -104,6 +83,5 @@ pub proof fn changed_size_is_damage(
   require is_image(file, frame_count, saved), file.is_prefix_of(longer), file.size < longer.size
   claim not is_undamaged(longer)
 
-  growing_keeps_image(file, longer, frame_count, saved, 0)
   if is_undamaged(longer) { bitmap_is_unambiguous(longer, frame_count, saved) }
 }

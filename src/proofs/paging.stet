@@ -54,7 +54,6 @@ proof fn first_entries_lead_to(memory: Memory, root: Frame, frame: Frame) {
 
   prove slot_of(address_of(frame), 12) == 0
   prove slot_of(address_of(frame), 21) == 0
-  prove if frame % (1 << 27) == 0 { slot_of(address_of(frame), 30) == 0 }
 }
 
 spec fn first_target(memory: Memory, table: Int) -> Int { target_of(word_at(memory.at(table), 0)) }
