@@ -159,8 +159,12 @@ fn wake_from(image_path: Path, loader: RangeList, verbose: Bool) -> Memory {
     }
   }
 
+  // Lack of room is found before restoration starts, and any refusal comes before the final copy.
   claim if fails plan.NoRoom(_) { resume never called }
   claim if fails { restoration.hand_over never called }
+
+  // The plan that's carried out is the one that was reported, for the loader that was given.
+  claim before report_and_plan(_, given, _) { given == loader }
   claim before resume(_, planned) {
     last report_and_plan returned reported and identical(reported, planned)
   }
