@@ -3,6 +3,7 @@
 ## Open questions
 SPEC.md is a brief, so these were decided here. The owner may want otherwise.
 - **Which processor?** An x86-64 one: 4 KiB frames, and four-level page tables that map all of memory in 2 MiB pages. Another processor would need a different number of table frames.
+- **Do the tables have to map all of memory?** Yes. Mapping only what the final copy touches could save about a frame for each GiB, so an image that's refused by less than that might fit under such tables.
 - **Does the loader give up any frames before the final copy?** No. It keeps all of them until it hands over, so none of them counts as spare.
 - **Is there a final copy when no page has to wait?** No. Such an image needs no spare memory, and is never refused for lack of it.
 
@@ -22,4 +23,5 @@ SPEC.md is a brief, so these were decided here. The owner may want otherwise.
 - The loader occupies at least one frame. Its ranges may overlap, and come in any order.
 - A laptop has at most 2^35 frames (128 TiB), which is all that the page tables can map.
 - A dump or an image has to be a regular file, and not a pipe.
+- A dump mustn't change while it's saved. `save` doesn't notice bytes that are rewritten in place.
 - `--out` replaces its file all at once or not at all, and is refused if it names an input.
