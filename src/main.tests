@@ -126,6 +126,20 @@ test "planning refuses a bad loader, and a file that's no image" with scenarios 
   })
 }
 
+test "an option that's given twice is refused, so that neither value is dropped" with scenarios {
+  (arguments, option) = each(
+    ("plan image --loader 0-5 --loader 15", "--loader"),
+    ("restore image -l 0-5 --loader 15 -o new", "--loader"),
+    ("restore image -l 0 -o other --out new", "--out"),
+    ("save map ram -o other --out new", "--out"),
+    ("fill map --seed 1 --seed 2 -o new", "--seed"),
+  )
+  with_image(() => {
+    expect run_command(arguments) == bad_input("{option} was given twice (see --help)")
+    expect read_file_bytes("new") is none
+  })
+}
+
 test "every used page comes back, wherever the loader is" with scenarios {
   loader = each("0", "0-4", "2-4,10", "10-14", "4-9,12-15")
   with_image(() => {
