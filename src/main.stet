@@ -59,7 +59,8 @@ fn main() -> u8 {
   // No argument and no file's bytes can fail a guard anywhere in the program.
   claim never panics except [restored_pages_differ]
 
-  command = cli.read<Command>("shuffle") catch e { return cli.report(e) }
+  // A second --loader mustn't replace the first, whose frames would then be taken for spare ones.
+  command = cli.read<Command>("shuffle", reject_repeats: true) catch e { return cli.report(e) }
   run(command) catch e {
     return match e {
       plan.NoRoom(room) => io.report(
