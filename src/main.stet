@@ -55,6 +55,10 @@ Restoring is cli.Cli {
 type OutputIsInput {}
 type LoaderOutsideMemory { last_frame: Int }
 
+// A dump or an image is never opened without asking what kind of file it is.
+claim never uses io.reader
+claim never uses io.open except [image.open_regular_file]
+
 fn main() -> u8 {
   // No argument and no file's bytes can fail a guard anywhere in the program.
   claim never panics except [restored_pages_differ]
