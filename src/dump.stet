@@ -2,6 +2,7 @@
 import io
 import system
 import ./memory { Frame, FrameCount, Page, page_size, zero_page }
+import ./regular_file
 
 pub fn save(path: Path, frame_count: FrameCount, page_in: fn(Frame) -> Page) {
   io.save_with(path, add => for frame in 0..frame_count { add(page_in(frame)) })
@@ -22,12 +23,11 @@ pub spec fn page_in(file: [u8], frame: Frame) -> [u8] {
 pub fn open(path: Path, frame_count: FrameCount) -> Dump {
   claim if succeeds { result.path.display() == path.display() }
 
-  var input = io.reader(path)
-  _ = input.fill(1)  // A folder can be opened, and only fails when it's read.
-  actual = input.size() else fail io.error(path, :not_file)
+  file = regular_file.open(path)
+  actual = file.size()
   expected = frame_count * page_size
   if actual != expected { fail WrongSize { expected, actual } }
-  Dump { path, input }
+  Dump { path, input: file.into_reader() }
 }
 
 pub fn Dump.page(edit self, frame: Frame) -> Page {

@@ -9,6 +9,7 @@ import ./image_format {
   offset_after, starts_image,
 }
 import ./memory { Frame, FrameCount, Page, PageCount, fetch, page_size, zero_page }
+import ./regular_file
 
 const magic = "HIBSHUF1"
 const header_size = 16
@@ -175,7 +176,7 @@ pub fn open(path: Path) -> Image {
   claim never panics
   claim never uses files except [files.read]
 
-  handle = open_regular_file(path)
+  handle = regular_file.open(path)
   file_size = handle.size()
   var sections = SectionReader { input: handle.into_reader() }
   frame_count = sections.read_header()
@@ -197,17 +198,6 @@ pub fn open(path: Path) -> Image {
   if file_size < expected_size { fail Damage.too_short }
   if file_size > expected_size { fail Damage.too_long }
   Image { frame_count, saved, sections }
-}
-
-fn open_regular_file(path: Path) -> io.File {
-  claim if succeeds { result.name == path.display() }
-
-  file = io.open(path)
-  match file.stat().kind {
-    :file => file
-    :folder => fail io.error(path, :is_folder)
-    else => fail io.error(path, :not_file)
-  }
 }
 
 fn decode_bitmap(bitmap: [u8]) -> BitSet {

@@ -9,6 +9,7 @@ import ./memory { Memory, Page, words_per_page, zero_page }
 import ./memory_map { MemoryMap }
 import ./plan { Laptop, Plan }
 import ./ranges { RangeList }
+import ./regular_file
 import ./report
 import ./restore as restoration
 
@@ -57,7 +58,7 @@ type LoaderOutsideMemory { last_frame: Int }
 
 // A dump or an image is never opened without asking what kind of file it is.
 claim never uses io.reader
-claim never uses io.open except [image.open_regular_file]
+claim never uses io.open except [regular_file.open]
 
 fn main() -> u8 {
   // No argument and no file's bytes can fail a guard anywhere in the program.
