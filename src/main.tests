@@ -1,6 +1,7 @@
 import server/scenarios {
   CommandResult, check_all_or_nothing, read_file_bytes, run_command, write_file,
 }
+import sim
 import ./samples { Role }
 
 const sample_map = "0-3 used\n4-9 reloadable\n10-11 used\n12-15 free\n"
@@ -70,6 +71,26 @@ test "whatever fails, the image is the old one or the new one" with scenarios {
   with_image(() => {
     write_file("map", "0 used\n1-15 free")
     check_all_or_nothing("save map ram -o image")
+  })
+}
+
+fn dump_of(frame_count: Size, byte: u8) -> List<u8> { List.filled(frame_count * 4096, byte) }
+
+// Saves the dump, while another program rewrites it in place just before one file operation.
+// Returns none if the command ends before that operation.
+fn save_during_rewrite(operation: Int, rewritten: [u8]) -> CommandResult? {
+  (saved, rewrite) = sim.pause_at_file_operation(
+    operation,
+    1m,
+    () => run_command("save map ram -o image"),
+    _ => write_file("ram", rewritten),
+  )
+  rewrite.map(_ => saved)
+}
+
+test "a dump that's rewritten after its first page was read is refused" with scenarios {
+  with_image(() => {
+    expect save_during_rewrite(14, dump_of(16, 7))?.exit_code == 2
   })
 }
 
