@@ -94,6 +94,29 @@ test "a dump that's rewritten after its first page was read is refused" with sce
   })
 }
 
+test "whenever a dump is rewritten, its image is of one whole dump, or isn't saved" with scenarios {
+  (operation, frame_count) = (each(1..=40), each(12, 16, 20))
+  with_image(() => {
+    (ram, rewritten) = (bytes_of("ram"), dump_of(frame_count, 7))
+    write_file("rewritten", rewritten)
+    _ = run_command("save map rewritten -o newer")  // This is refused if its size is wrong.
+    whole_images = [read_file_bytes("image"), read_file_bytes("newer")]
+
+    write_file("image", "old")
+    saved = save_during_rewrite(operation, rewritten) else {
+      expect bytes_of("ram") == ram and bytes_of("image") == whole_images[0]
+      return
+    }
+
+    expect operation < 40  // So no operation is left out.
+    if saved.exit_code == 0 {
+      expect whole_images.has(bytes_of("image"))
+    } else {
+      expect saved.exit_code == 2 and bytes_of("image") == "old".bytes
+    }
+  })
+}
+
 test "a plan shows the extra copies, the spare memory and its frames" with scenarios {
   with_image(() => {
     expect run_command("plan image --loader 10,2-4,0x3 -v") == CommandResult {
