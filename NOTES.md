@@ -23,5 +23,5 @@ SPEC.md is a brief, so these were decided here. The owner may want otherwise.
 - The loader occupies at least one frame. Its ranges may overlap, and come in any order.
 - A laptop has at most 2^35 frames (128 TiB), which is all that the page tables can map.
 - A dump or an image has to be a regular file, and not a pipe.
-- A dump mustn't change while it's saved. `save` doesn't notice bytes that are rewritten in place.
+- `save` refuses a dump whose size or modification time changes while it's read, and keeps the old image. It can't see a write that changes neither, as one through a memory mapping may not.
 - `--out` replaces its file all at once or not at all, and is refused if it names an input.

@@ -2,7 +2,6 @@
 import io
 import system
 import ./memory { Frame, FrameCount, Page, page_size, zero_page }
-import ./regular_file
 
 pub fn save(path: Path, frame_count: FrameCount, page_in: fn(Frame) -> Page) {
   io.save_with(path, add => for frame in 0..frame_count { add(page_in(frame)) })
@@ -10,8 +9,8 @@ pub fn save(path: Path, frame_count: FrameCount, page_in: fn(Frame) -> Page) {
 
 pub data WrongSize { expected: Int, actual: Int }
 
-pub unique type Dump { pub readonly path: Path, input: io.Reader }
-  claim @input.name == @path.display() and @input.end == system.no_limit
+pub unique type Dump { pub readonly file: read io.File, input: io.Reader }
+  claim @input.name == @file.name and @input.end == system.no_limit
 
 // The page that a dump has for a frame, or no bytes if it's too short.
 pub spec fn page_in(file: [u8], frame: Frame) -> [u8] {
@@ -20,25 +19,24 @@ pub spec fn page_in(file: [u8], frame: Frame) -> [u8] {
   if end <= file.size { file[end - 4096..end] } else { [] }
 }
 
-pub fn open(path: Path, frame_count: FrameCount) -> Dump {
-  claim if succeeds { result.path.display() == path.display() }
+pub fn open(file: io.File, frame_count: FrameCount) -> Dump {
+  claim if succeeds { result.file.name == file.name }
 
-  file = regular_file.open(path)
   actual = file.size()
   expected = frame_count * page_size
   if actual != expected { fail WrongSize { expected, actual } }
-  Dump { path, input: file.into_reader() }
+  Dump { file, input: file.reader() }
 }
 
 pub fn Dump.page(edit self, frame: Frame) -> Page {
   claim every file: List<u8> {
-    if succeeds and io.holds(@path.display(), file) { result == page_in(file, frame) }
+    if succeeds and io.holds(@file.name, file) { result == page_in(file, frame) }
   }
 
   claim never uses files except [files.read]
 
   if not @input.seek(frame * page_size) or @input.fill(page_size) < page_size {
-    fail io.error(@path, :changed)
+    fail @file.error(:changed)
   }
 
   var page = zero_page

@@ -24,15 +24,13 @@ pub spec fn is_image_of(file: [u8], map: MemoryMap, ram: [u8]) -> Bool {
 
 pub fn hibernate(map: MemoryMap, edit source: Dump, add: fn([u8]) fails io.Error) -> image.Written {
   claim every ram: List<u8> {
-    if succeeds and io.holds((old source).path.display(), ram) {
-      is_image_of(result.bytes, map, ram)
-    }
+    if succeeds and io.holds((old source).file.name, ram) { is_image_of(result.bytes, map, ram) }
   }
 
   saved = map.saved()
   written = image.write(map.frame_count, saved, frame => source.page(frame), add)
   prove every ram: List<u8> {
-    if io.holds((old source).path.display(), ram) {
+    if io.holds((old source).file.name, ram) {
       every fetch(frame, _) returned page { dump.page_in(ram, frame) == page }
     }
   }

@@ -121,7 +121,7 @@ fn random_page(edit generator: random.Rng) -> Page {
 fn save(map_path: Path, dump_path: Path, out: Path) {
   claim if succeeds { hibernate returned _ }
   claim before hibernate(map, source, _) {
-    source.path.display() == dump_path.display() and any io.read_text(path, _) returned text {
+    source.file.name == dump_path.display() and any io.read_text(path, _) returned text {
       path == map_path and memory_map.parse(text) returned map
     }
   }
@@ -129,8 +129,14 @@ fn save(map_path: Path, dump_path: Path, out: Path) {
   refuse_overwrite(map_path, out)
   refuse_overwrite(dump_path, out)
   map = memory_map.parse(io.read_text(map_path))
-  var source = dump.open(dump_path, map.frame_count)
-  io.save_with(out, add => { _ = hibernate(map, edit source, add) })
+  file = regular_file.open(dump_path)
+
+  // A change has to be found before the new image replaces the old one.
+  io.save_with(out, add => file.fail_if_changed(() => {
+    var source = dump.open(file, map.frame_count)
+    _ = hibernate(map, edit source, add)
+  }))
+
   io.write_stdout(report.of_image(map, map.count(:used)))
 }
 
