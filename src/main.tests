@@ -74,8 +74,6 @@ test "whatever fails, the image is the old one or the new one" with scenarios {
   })
 }
 
-fn dump_of(frame_count: Size, byte: u8) -> List<u8> { List.filled(frame_count * 4096, byte) }
-
 // Saves the dump, while another program rewrites it in place just before one file operation.
 // Returns none if the command ends before that operation.
 fn save_during_rewrite(operation: Int, rewritten: [u8]) -> CommandResult? {
@@ -88,16 +86,10 @@ fn save_during_rewrite(operation: Int, rewritten: [u8]) -> CommandResult? {
   rewrite.map(_ => saved)
 }
 
-test "a dump that's rewritten after its first page was read is refused" with scenarios {
-  with_image(() => {
-    expect save_during_rewrite(14, dump_of(16, 7))?.exit_code == 2
-  })
-}
-
 test "whenever a dump is rewritten, its image is of one whole dump, or isn't saved" with scenarios {
   (operation, frame_count) = (each(1..=40), each(12, 16, 20))
   with_image(() => {
-    (ram, rewritten) = (bytes_of("ram"), dump_of(frame_count, 7))
+    (ram, rewritten) = (bytes_of("ram"), List.filled(frame_count * 4096, u8(7)))
     write_file("rewritten", rewritten)
     _ = run_command("save map rewritten -o newer")  // This is refused if its size is wrong.
     whole_images = [read_file_bytes("image"), read_file_bytes("newer")]
@@ -113,6 +105,9 @@ test "whenever a dump is rewritten, its image is of one whole dump, or isn't sav
       expect whole_images.has(bytes_of("image"))
     } else {
       expect saved.exit_code == 2 and bytes_of("image") == "old".bytes
+      if frame_count == 16 {
+        expect saved == bad_input("\"ram\": it has changed since it was read")
+      }
     }
   })
 }
