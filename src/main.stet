@@ -60,6 +60,10 @@ type LoaderOutsideMemory { last_frame: Int }
 claim never uses io.reader
 claim never uses io.open except [regular_file.open]
 
+// Once the laptop is awake, its memory only changes under the claims of `restore.restore`.
+claim never uses Memory.write except [restoration.wake, restoration.restore]
+claim never uses Memory.copy_page except [restoration.restore]
+
 fn main() -> u8 {
   // No argument and no file's bytes can fail a guard anywhere in the program.
   claim never panics except [restored_pages_differ]

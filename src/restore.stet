@@ -33,6 +33,11 @@ pub fn restore<E>(edit memory: Memory, plan: Plan, read_page: fn(Frame) -> Page 
 
   claim before fetch(home, _) { is_next(plan.laptop, home) }
 
+  // Nothing but the final copy touches the loader's frames.
+  claim before Memory.write(_, frame, _) { not plan.laptop.loader.has(frame) }
+  claim before final_copy.run(handed, _, _) { is_loader_intact(plan.laptop, old memory, handed) }
+  claim never uses Memory.copy_page except [final_copy.run]
+
   // If a page can't be read, the loader is still there to say so.
   claim if fails { is_loader_intact(plan.laptop, old memory, memory) }
   claim if fails { hand_over never called }
