@@ -22,6 +22,15 @@ pub spec fn page_in(file: [u8], frame: Frame) -> [u8] {
 pub fn open(file: io.File, frame_count: FrameCount) -> Dump {
   claim if succeeds { result.file.name == file.name }
 
+  // A dump is refused if the map leaves out some of it or goes past its end, and only then.
+  claim every ram: List<u8> {
+    if io.holds(file.name, ram) {
+      if ram.size == 4096 * frame_count { never fails WrongSize } else { fails }
+    }
+  }
+
+  claim never uses files except [files.read]
+
   actual = file.size()
   expected = frame_count * page_size
   if actual != expected { fail WrongSize { expected, actual } }

@@ -124,6 +124,7 @@ fn random_page(edit generator: random.Rng) -> Page {
 
 fn save(map_path: Path, dump_path: Path, out: Path) {
   claim if succeeds { hibernate returned _ }
+  claim before hibernate(map, _, _) { dump.open(_, map.frame_count) returned _ }
   claim before hibernate(map, source, _) {
     source.file.name == dump_path.display() and any io.read_text(path, _) returned text {
       path == map_path and memory_map.parse(text) returned map
@@ -176,7 +177,7 @@ fn wake_from(image_path: Path, loader: RangeList, verbose: Bool) -> Memory {
   }
 
   // Lack of room is found before restoration starts, and any refusal comes before the final copy.
-  claim if fails plan.NoRoom(_) { resume never called }
+  claim if fails plan.NoRoom(refusal) { Plan.new failed refusal and resume never called }
   claim if fails { restoration.hand_over never called }
 
   // The plan that's carried out is the one that was reported, for the loader that was given.
@@ -207,6 +208,11 @@ fn report_and_plan(source: Image, loader: RangeList, verbose: Bool) -> Plan {
 
   claim before Plan.new(laptop) { is_waking(laptop, source, loader) }
   claim if succeeds { is_waking(result.laptop, source, loader) }
+
+  // A loader may be anywhere in memory, and only the planner says that there's no room.
+  claim (fails LoaderOutsideMemory(_))
+    == any range in loader.ranges { range.last >= source.frame_count }
+  claim if fails plan.NoRoom(refusal) { Plan.new failed refusal }
 
   last_frame = source.frame_count - 1
   if loader.ranges.any(range => range.last > last_frame) { fail LoaderOutsideMemory { last_frame } }
