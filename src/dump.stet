@@ -4,8 +4,11 @@ import system
 import ./memory { Frame, FrameCount, Page, page_size, zero_page }
 
 pub fn save(path: Path, frame_count: FrameCount, page_in: fn(Frame) -> Page) {
-  io.save_with(path, add => for frame in 0..frame_count { add(page_in(frame)) })
+  io.save_with(path, add => for frame in 0..frame_count { add_page(page_in(frame), add) })
 }
+
+// Every call of `add` has to be made here, or the claims won't see it.
+fn add_page(page: Page, add: fn([u8]) fails io.Error) { add(page) }
 
 pub data WrongSize { expected: Int, actual: Int }
 

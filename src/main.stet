@@ -146,6 +146,20 @@ fn save(map_path: Path, dump_path: Path, out: Path) {
 }
 
 fn restore(image_path: Path, loader: RangeList, verbose: Bool, out: Path?) {
+  // The dump gets each frame of the restored memory, in order. A refused image writes nothing.
+  claim before dump.save(path, _, _) {
+    out is some(given) and path == given and wake_from(image_path, loader, _) returned _
+  }
+
+  claim before dump.add_page(page, _) {
+    last wake_from returned memory and page == memory.at(dump.add_page.calls.size)
+  }
+
+  claim if succeeds {
+    last wake_from(image_path, loader, _) returned memory
+      and (out is none or dump.add_page.calls.size == memory.frame_count())
+  }
+
   if out is some(path) { refuse_overwrite(image_path, path) }
   memory = wake_from(image_path, loader, verbose)
   if out is some(path) {
