@@ -24,10 +24,17 @@ pub fn parse_range(text: Str) -> FrameRange? {
   if first <= last { FrameRange { first, last } } else { none }
 }
 
-// A range in decimal means the frames that it names. Hex is only tested.
+// A range in decimal means the frames that it names.
 pub proof fn decimal_range_reads_back(range: FrameRange) {
   claim parse_range("{range.first}-{range.last}") == range
   claim parse_range("{range.first}") == FrameRange { first: range.first, last: range.first }
+}
+
+// So does one in hex.
+pub proof fn hex_range_reads_back(range: FrameRange) {
+  claim parse_range("0x{range.first.hex(1)}-0x{range.last.hex(1)}") == range
+  claim parse_range("0x{range.first.hex(1)}")
+    == FrameRange { first: range.first, last: range.first }
 }
 
 fn parse_frame(text: Str) -> Frame? {

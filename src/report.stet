@@ -23,12 +23,17 @@ pub fn of_image(map: MemoryMap, page_count: PageCount) -> Text {
     + "The image takes {file_size} bytes, of which {bitmap_size} are its bitmap.\n"
 }
 
-// True if the text has the laptop's extra copies and spare memory. The claims on `Plan` and
-// `Plan.new` tie those numbers to what's carried out or refused.
+// True if the text has each of the laptop's counts of pages. The claims on `Plan` and `Plan.new`
+// tie the extra copies and spare memory to what's carried out or refused.
 pub spec fn shows_cost(text: [u8], laptop: Laptop) -> Bool {
   spare = laptop.spare_needed()
+  saved = bitmaps.count_below(laptop.saved, laptop.frame_count)
   text.contains(
-    row("  extra copies", spare.waiting)
+    row("Memory", laptop.frame_count)
+      + row("Loader", bitmaps.count_below(laptop.loader, laptop.frame_count))
+      + row("Saved", saved)
+      + row("  straight home", saved - laptop.blocked_count())
+      + row("  extra copies", spare.waiting)
       + row("Spare memory needed", spare.total())
       + row("  waiting pages", spare.waiting)
       + row("  copy list", spare.list)
