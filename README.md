@@ -46,7 +46,7 @@ The kernel's 512 frames are back, though the loader was in half of them. A large
 
 A [map](example/laptop.map) lists every frame in order, as `used`, `reloadable` or `free`. Ranges include both ends, in decimal or `0x` hex. The image's format is at the top of [src/image_format.stet](src/image_format.stet).
 
-The exit code is 1 if the image can't fit, 2 for a bad argument or a file that can't be used, and 3 for a damaged image.
+The exit code is 1 if the image can't fit, 2 for a bad argument or a file that can't be used, 3 for a damaged image, and 102 if the system refuses more memory.
 
 ## How it works
 
@@ -62,16 +62,17 @@ These hold for any size of laptop, any map and any loader. Those about a file su
 
 | Proved | Where the proof stops | Claims |
 |-|-|-|
-| Restoring what `save` wrote leaves every used page in its original frame, with the bytes that the dump had there, if it succeeds. | It ends at the simulated memory. Writing that out with `-o` is only tested. | `hibernate`, `wake_from` |
+| Restoring what `save` wrote leaves every used page in its original frame, with the bytes that the dump had there, if it succeeds. `-o` is given every frame of that memory, in order. | For `-o`, it's about the pages that `dump.add_page` is given. That just those reach the file is only tested. | `hibernate`, `wake_from`, `main.restore` |
 | An image has each used page once, lowest first, and no free or reloadable one. Its checksums are right. | It's about the bytes that `Written.add_section` passes on. That just those reach the file is only tested. | `hibernate`, `image.write`, `MemoryMap.saved` |
 | The final copy makes one copy for each blocked page, and never overwrites its code, its list, its tables or a waiting page. It has no page fault, and it finishes. | It runs under this program's model of the hardware. That the model is x86-64's is only tested. | `final_copy.run`, `Plan` |
-| The loader's frames are unchanged until the final copy, and every refusal comes before that. | | `restore.load`, `hand_over`, `wake_from` |
+| The loader's frames are unchanged until the final copy, and an image is only ever refused before that. | `-o` is written afterward, and can still fail. | `restore.restore`, `wake_from` |
 | The planner refuses an image exactly when there are fewer safe frames than step 1 needs, and restoration then never starts. No fewer page tables would do. | That minimum is for tables that map all of memory in 2 MiB pages, with a frame for each table. | `Plan.new`, `wake_from`, `no_fewer_tables_will_do` |
 | `restore` refuses any file that breaks the format or has a wrong checksum, and never calls another one damaged. That catches any one changed byte, and any image that's cut short or added to. | Wider damage could match a CRC-32C by chance. | `wake_from`, `changed_byte_is_damage`, `changed_size_is_damage` |
-| The report's extra copies, and its spare memory needed, part by part, are those of the plan. Its spare memory available is the number of safe frames. A refusal carries the same two totals. | It's about those counts of pages. The other rows, the sizes in bytes, the frames that `-v` lists and the refusal's wording are only tested. | `of_cost`, `Plan`, `Plan.new`, `report_and_plan` |
-| A map that's accepted lists each frame once, with no line ignored. The bitmaps have just the frames of the used ranges and of `--loader`. A range in decimal means the frames that it names. | Hex, splitting a line into words, and accepting every valid map and list of ranges are only tested. | `memory_map.parse`, `ranges.stet` |
+| The report's extra copies, and its spare memory needed, part by part, are those of the plan. Its spare memory available is the number of safe frames, and its other counts are those of the bitmaps. A refusal carries the same two totals. | It's about the counts of pages that `plan` and `restore` print. The sizes in bytes, the frames that `-v` lists and the refusal's wording are only tested. | `of_cost`, `Plan`, `Plan.new`, `report_and_plan` |
+| A map that's accepted lists each frame once, with no line ignored. The bitmaps have just the frames of the used ranges and of `--loader`. A range in decimal or hex means the frames that it names. | Capital hex digits, leading zeros and a range that mixes the two bases aren't covered. Splitting a line into words, and accepting every valid map and list of ranges, are only tested. | `memory_map.parse`, `ranges.stet` |
+| A dump is refused for its size exactly when that isn't the map's, and a loader for its place exactly when it goes past the last frame. | | `dump.open`, `report_and_plan` |
 | No argument, map, dump or image makes a command panic, whatever its bytes. | It leaves out the last checksum test, below. | `main` |
 
 **Checked at run time:** after the final copy, the pages in their frames have to match the image's checksum again, or the program panics.
 
-**Also only tested:** `fill`, passing the command line's values to each command, messages and exit codes, refusing pipes and an `--out` that names an input, and keeping the old file if `save` or `restore` is interrupted.
+**Also only tested:** `fill`, passing the command line's values to each command, what `save` prints, messages and exit codes, refusing pipes, a repeated option, a dump that changes while it's saved and an `--out` that names an input, and keeping the old file if `save` or `restore` is interrupted.
