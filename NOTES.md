@@ -1,31 +1,33 @@
 # Notes
 
 ## Open questions
-SPEC.md is a brief, so these were decided here. The owner may want otherwise.
-- **Which processor?** An x86-64 one: 4 KiB frames, and four-level page tables that map all of memory in 2 MiB pages. Another processor would need a different number of table frames.
-- **Do the tables have to map all of memory?** Yes. Mapping only what the final copy touches could save about a frame for each GiB, so an image that's refused by less than that might fit under such tables.
-- **Does the loader give up any frames before the final copy?** No. It keeps all of them until it hands over, so none of them counts as spare.
-- **Is there a final copy when no page has to wait?** No. Such an image needs no spare memory, and is never refused for lack of it.
-- **Should an image be as private as its dump?** It isn't. A new file gets the system's usual permissions, even if only its owner may read the input. Real memory holds secrets, so new images and dumps could be made private instead.
-- **Should commas separate the loader's ranges?** They do, though the report also puts them in its counts. So `--loader 0-1,023` means frames 0, 1 and 23. Another separator would catch that slip.
+- **Is a `HIBSHUF2` image with no reserved frame and no hole damaged?** `save` never writes one, but another program might. It's accepted, and restores as the `HIBSHUF1` image of the same pages does.
 
 ## Rules that must always hold
-1. Every saved page ends up in its original frame, with its original bytes.
+1. Every saved page ends up in its original frame, with its original bytes. If the firmware has taken that frame, the image is refused before restoration starts.
 2. The final copy never overwrites its own code, its list, its tables or a page that's still waiting.
 3. Nothing touches the loader's frames until the final copy.
-4. An image that can't fit is refused before restoration starts, and one that can fit isn't.
-5. An image holds every page that's in use, and no free or reloadable one.
+4. An image is refused for lack of room exactly when too few safe frames remain, and before restoration starts. No reserved frame or hole is safe.
+5. An image holds every page that's in use, and nothing from a free, reloadable or reserved frame, or from a hole.
 6. A damaged image is refused while the loader is still intact.
+7. Restoration never writes to a reserved frame or a hole, in loading or in the final copy.
 
 ## Other rules
+- The processor is an x86-64: 4 KiB frames, and four-level page tables that map every frame up to the last in 2 MiB pages, holes included.
+- The loader keeps all of its frames until it hands over, so none of them counts as spare.
+- There's no final copy unless a page has to wait. Such an image needs no spare memory, and is never refused for lack of it.
 - The lowest safe frames are handed out first: to the code, the tables, the list and then the waiting pages. So the same image and loader always give the same plan.
-- Frames that weren't saved aren't cleared or reloaded. In a restored dump they hold zeros, the loader's bytes (0xcc), or what the final copy left there.
-- `plan` checks an image's header, bitmap and size, but doesn't read its pages. Only `restore` finds damage in those.
+- Frames that weren't saved aren't cleared or reloaded. In a restored dump they hold zeros, the loader's bytes (0xcc), or what the final copy left there. A reserved frame holds 0xee, and a hole 0xff.
+- `plan` checks an image's header, bitmaps and size, but doesn't read its pages. Only `restore` finds damage in those. A frame that's in two bitmaps is damage.
+- A map with a reserved frame or a hole gives a `HIBSHUF2` image, and any other gives a `HIBSHUF1` one. A map of nothing but holes is refused.
+- A dump has 4,096 bytes for each reserved frame and hole too, and `fill` fills them as it does free ones.
+- `--reserved` adds to the image's reserved frames, for one run. A frame that's reserved twice counts once, and a hole stays a hole.
+- `Memory` counts reserved frames but not holes, and `Left out` is `Memory` less `Saved`. The rows `reserved` and `Holes` are each shown only if they aren't zero.
 - The checksums catch accidents. They don't stop someone from forging an image.
-- The loader occupies at least one frame. Its ranges may overlap, and come in any order.
-- An option that takes a value can only be given once, so all the ranges go in one `--loader`.
+- The loader occupies at least one frame. Its ranges, like those of `--reserved`, may overlap and come in any order. Commas separate them, so `0-1,023` means frames 0, 1 and 23.
+- An option that takes a value can only be given once, so all the ranges go in one `--loader` or `--reserved`.
 - A map is UTF-8, and its lines end with LF or CR LF. A lone CR doesn't end a line or a comment.
-- A laptop has at most 2^35 frames (128 TiB), which is all that the page tables can map.
+- A laptop has at most 2^35 frames (128 TiB), holes included, which is all that the page tables can map.
 - A dump or an image has to be a regular file, and not a pipe.
 - `save` refuses a dump whose size or modification time changes while it's read, and keeps the old image. It can't see a write that changes neither, as one through a memory mapping may not.
 - `--out` replaces its file all at once or not at all, and is refused if it names an input. A killed run leaves a hidden `.NAME.….saving~` file beside it, until the next run that writes that name.
