@@ -7,6 +7,7 @@ import ./image { Image }
 import ./image_format { is_undamaged }
 import ./memory { Memory, Page, words_per_page, zero_page }
 import ./memory_map { MemoryMap }
+import ./off_limits { OffLimits }
 import ./plan { Laptop, Plan }
 import ./ranges { RangeList }
 import ./regular_file
@@ -234,6 +235,7 @@ fn report_and_plan(source: Image, loader: RangeList, verbose: Bool) -> Plan {
     frame_count: source.frame_count,
     saved: source.saved,
     loader: ranges.bitmap_of(loader.ranges),
+    off_limits: OffLimits {},
   }
 
   io.write_stdout(report.of_cost(laptop))

@@ -202,7 +202,9 @@ test "any small laptop comes back or is refused, as a plain count says" (
   scattered: Roles,
   extra: u8,
 ) with scenarios {
-  roles = scattered + List.filled(extra % 16, Role.safe) + [Role.loader]
+  // A map can't list a reserved frame or a hole yet.
+  listed = scattered.map(role => if role is :reserved | :hole { Role.safe } else { role })
+  roles = listed + List.filled(extra % 16, Role.safe) + [Role.loader]
   var map = "", loader = List<Text>()
   for frame, role in roles {
     kind = if role.is_saved { "used" } else if frame % 2 == 0 { "free" } else { "reloadable" }
@@ -228,6 +230,7 @@ test "any small laptop comes back or is refused, as a plain count says" (
       match role {
         :home | :blocked => expect page == ram[frame * 4096..][..4096]
         :loader => expect page.all(byte => byte == 0xcc)
+        :reserved | :hole => panic("the map has neither")
         :safe =>
           expect (page != zero_page) == (roles[..frame].count(lower => lower is :safe) < needed)
       }

@@ -1,21 +1,27 @@
 // Decides where everything goes, before any of it is written.
 //
-// A saved page is blocked if the loader occupies its home. A frame is safe if it's neither the
-// loader's nor a home, so that nothing else needs it before or during the final copy.
+// A saved page is blocked if the loader occupies its home. A frame is safe if it isn't the
+// loader's, a home, reserved or a hole, so that it has memory that nothing else needs.
 import bitset { BitSet }
 import ./bitmaps { count_below, count_grows, is_below }
 import ./final_copy { FinalCopy, Move, list_page_count }
 import ./memory { Frame, FrameCount, PageCount }
+import ./off_limits { OffLimits }
 import ./paging { table_count, tables_needed }
 
 // What the loader knows on waking. Each bitmap has a bit for each frame.
-pub data Laptop { frame_count: FrameCount, saved: BitSet, loader: BitSet }
-  where saved.first_from(frame_count) is none and loader.first_from(frame_count) is none
+pub data Laptop { frame_count: FrameCount, saved: BitSet, loader: BitSet, off_limits: OffLimits }
+  where saved.first_from(frame_count) is none and loader.first_from(frame_count) is none,
+    off_limits.is_below(frame_count),
+    not off_limits.has_any(saved) and not off_limits.has_any(loader)
 
 pub spec fn Laptop.is_blocked(self, frame: Int) -> Bool { @saved.has(frame) and @loader.has(frame) }
 
 pub spec fn Laptop.is_safe(self, frame: Int) -> Bool {
-  0 <= frame < @frame_count and not @saved.has(frame) and not @loader.has(frame)
+  0 <= frame < @frame_count
+    and not @saved.has(frame)
+    and not @loader.has(frame)
+    and not @off_limits.has(frame)
 }
 
 pub fn Laptop.blocked(self) -> BitSet {
@@ -31,6 +37,8 @@ pub fn Laptop.safe(self) -> BitSet {
 
   var taken = copy @saved
   taken.add_all(@loader)
+  taken.add_all(@off_limits.reserved)
+  taken.add_all(@off_limits.holes)
   taken.complement(@frame_count)
 }
 

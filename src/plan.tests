@@ -8,6 +8,13 @@ test "a plan, worked by hand" {
   expect plan.landing(0) == 0 and plan.landing(2) == 8
 }
 
+test "a reserved frame or a hole is passed over, and isn't spare" {
+  roles = [Role.blocked, :safe, each(Role.reserved, Role.hole)] + List.filled(5, Role.safe)
+  expect Plan(laptop_of(roles)).final_copy
+    == FinalCopy { code: 1, tables: [3, 4, 5], list: [6], moves: [Move { waiting: 7, home: 0 }] }
+  expect Plan(laptop_of(roles[..7])) fails NoRoom { needed: 6, available: 5 }
+}
+
 test "a full laptop needs no spare frame if no page is blocked" {
   expect Plan(laptop_of([:home, :loader, :home])).final_copy is none
 }

@@ -28,8 +28,12 @@ pub fn of_image(map: MemoryMap, page_count: PageCount) -> Text {
 pub spec fn shows_cost(text: [u8], laptop: Laptop) -> Bool {
   spare = laptop.spare_needed()
   saved = bitmaps.count_below(laptop.saved, laptop.frame_count)
+  reserved = bitmaps.count_below(laptop.off_limits.reserved, laptop.frame_count)
+  holes = bitmaps.count_below(laptop.off_limits.holes, laptop.frame_count)
   text.contains(
-    row("Memory", laptop.frame_count)
+    row("Memory", laptop.frame_count - holes)
+      + row_unless_zero("  reserved", reserved)
+      + row_unless_zero("Holes", holes)
       + row("Loader", bitmaps.count_below(laptop.loader, laptop.frame_count))
       + row("Saved", saved)
       + row("  straight home", saved - laptop.blocked_count())
@@ -49,7 +53,11 @@ pub fn of_cost(laptop: Laptop) -> Text {
 
   spare = laptop.spare_needed()
   page_count = bitmaps.count(laptop.saved, laptop.frame_count)
-  row("Memory", laptop.frame_count)
+  reserved = bitmaps.count(laptop.off_limits.reserved, laptop.frame_count)
+  holes = bitmaps.count(laptop.off_limits.holes, laptop.frame_count)
+  row("Memory", laptop.frame_count - holes)
+    + row_unless_zero("  reserved", reserved)
+    + row_unless_zero("Holes", holes)
     + row("Loader", bitmaps.count(laptop.loader, laptop.frame_count))
     + row("Saved", page_count)
     + row("  straight home", page_count - spare.waiting)
@@ -89,6 +97,10 @@ pub fn of_frames(final_copy: FinalCopy) -> Text {
 }
 
 fn frames_text(frames: [Frame]) -> Text { RangeList { ranges: ranges_of(frames) }.text() }
+
+fn row_unless_zero(label: Str, pages: PageCount) -> Text {
+  if pages == 0 { "" } else { row(label, pages) }
+}
 
 fn row(label: Str, pages: Int) -> Text {
   // The largest number is the spare memory needed, which has four parts.

@@ -29,7 +29,7 @@ test "the numbers match a count of each frame's role" (first: Role, runs: List<R
   report = of_cost(laptop_of(roles))
   blocked = roles.count(role => role is :blocked)
   for (label, pages) in [
-    ("Memory", roles.size),
+    ("Memory", roles.count(role => role is not :hole)),
     ("Loader", roles.count(role => role.is_loader)),
     ("Saved", roles.count(role => role.is_saved)),
     ("straight home", roles.count(role => role is :home)),
@@ -38,6 +38,12 @@ test "the numbers match a count of each frame's role" (first: Role, runs: List<R
     ("available", roles.count(role => role is :safe)),
   ] {
     expect value_of(report, label).replace(",", "") == "{pages}"
+  }
+
+  for (label, counted) in [("reserved", Role.reserved), ("Holes", Role.hole)] {
+    pages = roles.count(role => role == counted)
+    expect report.contains(label) == (pages > 0)
+    if pages > 0 { expect value_of(report, label).replace(",", "") == "{pages}" }
   }
 }
 

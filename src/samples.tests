@@ -1,5 +1,6 @@
 // Laptops for tests, described one frame at a time.
 import bitset { BitSet }
+import ./off_limits { OffLimits }
 import ./plan { Laptop }
 
 pub table Role | is_saved: Bool | is_loader: Bool {
@@ -7,6 +8,8 @@ pub table Role | is_saved: Bool | is_loader: Bool {
   home         | true           | false
   loader       | false          | true
   blocked      | true           | true
+  reserved     | false          | false
+  hole         | false          | false
 }
 
 // Generating whole runs gives laptops that cross a bitmap's words and the list's pages.
@@ -19,11 +22,13 @@ pub fn roles_of(first: Role, runs: [Run]) -> List<Role> {
 }
 
 pub fn laptop_of(roles: [Role]) -> Laptop {
-  var saved = BitSet(), loader = BitSet()
+  var saved = BitSet(), loader = BitSet(), reserved = BitSet(), holes = BitSet()
   for frame, role in roles {
     if role.is_saved { saved.add(frame) }
     if role.is_loader { loader.add(frame) }
+    if role is :reserved { reserved.add(frame) }
+    if role is :hole { holes.add(frame) }
   }
 
-  Laptop { frame_count: roles.size, saved, loader }
+  Laptop { frame_count: roles.size, saved, loader, off_limits: OffLimits { reserved, holes } }
 }

@@ -1,0 +1,16 @@
+// The frames that restoration must keep clear of: those that the firmware reserves, and holes,
+// which have no memory at all.
+import bitset { BitSet }
+
+pub data OffLimits { reserved: BitSet = BitSet(), holes: BitSet = BitSet() }
+  where not reserved.has_any(holes)
+
+pub spec fn OffLimits.has(self, frame: Int) -> Bool { @reserved.has(frame) or @holes.has(frame) }
+
+pub fn OffLimits.is_below(self, end: Int) -> Bool {
+  @reserved.first_from(end) is none and @holes.first_from(end) is none
+}
+
+pub fn OffLimits.has_any(self, frames: BitSet) -> Bool {
+  @reserved.has_any(frames) or @holes.has_any(frames)
+}
