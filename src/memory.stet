@@ -1,4 +1,5 @@
 // The simulated laptop's physical memory. A frame is a place in it, and a page is what one holds.
+import ./off_limits { OffLimits }
 
 pub const page_size = 4096
 pub const words_per_page = page_size / 8
@@ -12,6 +13,8 @@ pub type PageCount = Int where 0 <= it <= max_frames
 pub type Page = [u8; page_size]
 
 pub const zero_page: Page = [0; page_size]
+const reserved_page: Page = [0xee; page_size]
+const hole_page: Page = [0xff; page_size]
 
 pub spec fn are_distinct(frames: [Frame]) -> Bool {
   every later in 0..frames.size {
@@ -19,14 +22,15 @@ pub spec fn are_distinct(frames: [Frame]) -> Bool {
   }
 }
 
-// A frame that was never written reads as zeros and takes only a pointer's room, so the laptop can
-// have more memory than the machine that simulates it.
-pub type Memory { frames: List<Box<Page>?> } where 1 <= frames.size <= max_frames
+// A frame that was never written takes only a pointer's room, so the laptop can have more memory,
+// and larger holes, than the machine that simulates it.
+pub type Memory { frames: List<Box<Page>?>, off_limits: OffLimits }
+  where 1 <= frames.size <= max_frames
 
-pub fn Memory.new(frame_count: FrameCount) -> Memory {
+pub fn Memory.new(frame_count: FrameCount, take off_limits: OffLimits = OffLimits {}) -> Memory {
   claim result.frame_count() == frame_count
 
-  Memory { frames: List.filled(frame_count, none) }
+  Memory { frames: List.filled(frame_count, none), off_limits }
 }
 
 pub fn Memory.frame_count(self) -> FrameCount { @frames.size }
@@ -34,7 +38,11 @@ pub fn Memory.frame_count(self) -> FrameCount { @frames.size }
 // What a frame holds.
 pub spec fn Memory.at(self, frame: Int) -> Page {
   opaque
-  if 0 <= frame < @frames.size and @frames[frame] is some(page) { page.value } else { zero_page }
+  if 0 <= frame < @frames.size and @frames[frame] is some(page) {
+    page.value
+  } else {
+    @unwritten_page(frame)
+  }
 }
 
 // True if this is `before` with a page put in one frame.
@@ -48,7 +56,12 @@ pub fn Memory.page(self, frame: Frame) -> read Page {
   require frame < @frame_count()
   claim result == @at(frame)
 
-  if @frames[frame] is some(page) { page.value } else { zero_page }
+  if @frames[frame] is some(page) { page.value } else { @unwritten_page(frame) }
+}
+
+fn Memory.unwritten_page(self, frame: Int) -> read Page {
+  if @off_limits.reserved.has(frame) { return reserved_page }
+  if @off_limits.holes.has(frame) { hole_page } else { zero_page }
 }
 
 pub fn Memory.write(edit self, frame: Frame, page: Page) {
@@ -62,7 +75,7 @@ pub fn Memory.copy_page(edit self, source: Frame, target: Frame) {
   require source < @frame_count(), target < @frame_count()
   claim @is_after_write(old self, target, (old self).at(source))
 
-  @frames[target] = @frames[source]
+  @frames[target] = Box.of(@page(source))
 }
 
 // Returns one of the little-endian 64-bit words that a page consists of.

@@ -1,3 +1,5 @@
+import bitset { BitSet }
+
 test "a write changes just its own frame" {
   var memory = Memory(3)
   memory.write(1, [7; page_size])
@@ -11,6 +13,15 @@ test "a copy keeps its bytes when its source changes" {
   memory.copy_page(0, 1)
   memory.copy_page(2, 0)
   expect memory.page(0) == zero_page and memory.page(1) == [7; page_size]
+}
+
+test "a reserved frame and a hole have their own bytes, and a stray write to either would show" {
+  var memory = Memory(3, OffLimits { reserved: BitSet.of([0]), holes: BitSet.of([1]) })
+  (frame, byte) = each((0, u8(0xee)), (1, u8(0xff)))
+  expect memory.page(frame) == [byte; page_size] and memory.page(2) == zero_page
+  memory.copy_page(frame, 2)
+  memory.write(frame, zero_page)
+  expect memory.page(frame) == zero_page and memory.page(2) == [byte; page_size]
 }
 
 test "words are little-endian, and padded with zeros" {

@@ -6,12 +6,12 @@ import ./plan { Laptop, Plan }
 // This stands for the loader's code and data.
 const loader_page: Page = [0xcc; page_size]
 
-// Returns memory as it is on waking, with zeros in every frame but the loader's.
+// Returns memory as it is on waking, with the loader in its frames.
 pub fn wake(laptop: Laptop) -> Memory {
   claim result.frame_count() == laptop.frame_count
   claim never panics
 
-  var memory = Memory(laptop.frame_count)
+  var memory = Memory(laptop.frame_count, laptop.off_limits)
   for frame in laptop.loader.iter() { memory.write(frame, loader_page) }
   memory
 }

@@ -16,6 +16,8 @@ fn check_restoration(roles: [Role]) -> Bool {
   for frame, role in roles {
     if role.is_saved { expect memory.page(frame) == original(frame) }
     if role is :loader { expect memory.page(frame) == loader_page }
+    if role is :reserved { expect memory.page(frame) == [0xee; page_size] }
+    if role is :hole { expect memory.page(frame) == [0xff; page_size] }
   }
 
   true
