@@ -1,12 +1,12 @@
 // Joins the files to the rest: a dump goes into an image, and an image goes back into memory.
 //
 // A claim with `io.holds` is about a file that no other program changes while it's read.
-import bitset { BitSet }
 import io
 import ./bitmaps
 import ./dump { Dump }
 import ./image { Damage, Image }
 import ./image_format { has_page, is_image }
+import ./layout { Layout }
 import ./memory { Frame, Memory, fetch }
 import ./memory_map { MemoryMap }
 import ./plan { Plan }
@@ -14,11 +14,9 @@ import ./restore
 
 // True if the file is an image of just the map's used frames, with the pages that a dump has there.
 pub spec fn is_image_of(file: [u8], map: MemoryMap, ram: [u8]) -> Bool {
-  saved = map.saved()
-  is_image(file, map.frame_count, saved) and every frame: Frame {
-    if map.lists(frame, :used) {
-      has_page(file, map.frame_count, saved, frame, dump.page_in(ram, frame))
-    }
+  layout = map.layout()
+  is_image(file, layout) and every frame: Frame {
+    if map.lists(frame, :used) { has_page(file, layout, frame, dump.page_in(ram, frame)) }
   }
 }
 
@@ -27,8 +25,8 @@ pub fn hibernate(map: MemoryMap, edit source: Dump, add: fn([u8]) fails io.Error
     if succeeds and io.holds((old source).file.name, ram) { is_image_of(result.bytes, map, ram) }
   }
 
-  saved = map.saved()
-  written = image.write(map.frame_count, saved, frame => source.page(frame), add)
+  layout = map.layout()
+  written = image.write(layout, frame => source.page(frame), add)
   prove every ram: List<u8> {
     if io.holds((old source).file.name, ram) {
       every fetch(frame, _) returned page { dump.page_in(ram, frame) == page }
@@ -39,11 +37,9 @@ pub fn hibernate(map: MemoryMap, edit source: Dump, add: fn([u8]) fails io.Error
 }
 
 // True if the file is an undamaged image, and memory has each of its pages in that page's frame.
-pub spec fn is_restored(memory: Memory, file: [u8], saved: BitSet) -> Bool {
-  is_image(file, memory.frame_count(), saved) and every frame: Frame {
-    if saved.has(frame) {
-      has_page(file, memory.frame_count(), saved, frame, memory.at(frame))
-    }
+pub spec fn is_restored(memory: Memory, file: [u8], layout: Layout) -> Bool {
+  memory.frame_count() == layout.frame_count and is_image(file, layout) and every frame: Frame {
+    if layout.saved.has(frame) { has_page(file, layout, frame, memory.at(frame)) }
   }
 }
 
@@ -51,19 +47,19 @@ pub spec fn is_restored(memory: Memory, file: [u8], saved: BitSet) -> Bool {
 pub fn resume(edit source: Image, plan: Plan) -> Memory {
   spec laptop = plan.laptop
   spec opened = old source
-  proved require source.next_frame == 0 and source.frame_count == laptop.frame_count
-  proved require identical(source.saved, laptop.saved)
+  proved require source.next_frame == 0 and source.layout.frame_count == laptop.frame_count
+  proved require identical(source.layout.saved, laptop.saved)
   claim if succeeds { result.frame_count() == laptop.frame_count }
   claim every file: List<u8> {
     if succeeds and io.holds(opened.name(), file) and opened.has_checked(file) {
-      is_restored(result, file, laptop.saved)
+      is_restored(result, file, opened.layout)
     }
   }
 
   claim every file: List<u8> {
     if io.holds(opened.name(), file)
         and opened.has_checked(file)
-        and is_image(file, laptop.frame_count, laptop.saved) {
+        and is_image(file, opened.layout) {
       never fails Damage
     }
   }
@@ -89,9 +85,7 @@ pub fn resume(edit source: Image, plan: Plan) -> Memory {
 
   prove every file: List<u8> {
     if io.holds(opened.name(), file) and opened.has_checked(file) {
-      every fetch(frame, _) returned page {
-        has_page(file, laptop.frame_count, laptop.saved, frame, page)
-      }
+      every fetch(frame, _) returned page { has_page(file, opened.layout, frame, page) }
     }
   }
 
@@ -99,14 +93,14 @@ pub fn resume(edit source: Image, plan: Plan) -> Memory {
 }
 
 // What's restored from a laptop's image is what the laptop had in each used frame.
-pub proof fn round_trip(ram: [u8], map: MemoryMap, file: [u8], saved: BitSet, memory: Memory) {
-  require is_image_of(file, map, ram), is_restored(memory, file, saved)
+pub proof fn round_trip(ram: [u8], map: MemoryMap, file: [u8], layout: Layout, memory: Memory) {
+  require is_image_of(file, map, ram), is_restored(memory, file, layout)
 
-  about is_image_of(file, map, ram), is_restored(memory, file, saved)
+  about is_image_of(file, map, ram), is_restored(memory, file, layout)
   claim has_used_pages(memory, map, ram)
 
   prove memory.frame_count() == map.frame_count
-  image_format.bitmaps_agree(file, map.frame_count, saved, map.saved())
+  image_format.bitmaps_agree(file, layout, map.layout())
 }
 
 pub spec fn has_used_pages(memory: Memory, map: MemoryMap, ram: [u8]) -> Bool {

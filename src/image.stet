@@ -8,6 +8,7 @@ import ./image_format {
   checksum_before, has_header, has_page, has_section, is_bitmap_of, is_image, is_undamaged,
   offset_after, starts_image,
 }
+import ./layout { Layout }
 import ./memory { Frame, FrameCount, Page, PageCount, fetch, page_size, zero_page }
 import ./regular_file
 
@@ -39,66 +40,62 @@ pub type Written {
 
 // Passes an image to `add` in pieces.
 pub fn write<E>(
-  frame_count: FrameCount,
-  saved: BitSet,
+  layout: Layout,
   read_page: fn(Frame) -> Page fails E,
   add: fn([u8]) fails E,
 ) -> Written {
-  require saved.first_from(frame_count) is none
-  claim if succeeds { is_image(result.bytes, frame_count, saved) }
+  require layout.saved.first_from(layout.frame_count) is none
+  claim if succeeds { is_image(result.bytes, layout) }
 
   // Each saved page is read, and goes in its own place. No other page is even read.
   claim if succeeds {
     every frame: Frame {
-      if saved.has(frame) { fetch(frame, _) returned _ }
+      if layout.saved.has(frame) { fetch(frame, _) returned _ }
     }
   }
 
   claim if succeeds {
-    every fetch(frame, _) returned page { has_page(result.bytes, frame_count, saved, frame, page) }
+    every fetch(frame, _) returned page { has_page(result.bytes, layout, frame, page) }
   }
 
-  claim before fetch(frame, _) { saved.has(frame) }
+  claim before fetch(frame, _) { layout.saved.has(frame) }
 
-  var written = write_start(frame_count, saved, add), next = 0
-  while saved.first_from(next) is some(frame) {
-    spec page_count = count_below(saved, next)
+  var written = write_start(layout, add), next = 0
+  while layout.saved.first_from(next) is some(frame) {
+    spec page_count = count_below(layout.saved, next)
 
-    invariant 0 <= next <= frame_count
-    invariant starts_image(written.bytes, frame_count, saved, page_count)
-    invariant written.bytes.size == offset_after(frame_count, page_count)
+    invariant 0 <= next <= layout.frame_count
+    invariant starts_image(written.bytes, layout, page_count)
+    invariant written.bytes.size == offset_after(layout, page_count)
     invariant every done: Frame {
-      if done < next and saved.has(done) { fetch(done, _) returned _ }
+      if done < next and layout.saved.has(done) { fetch(done, _) returned _ }
     }
 
-    invariant every fetch(done, _) returned page {
-      has_page(written.bytes, frame_count, saved, done, page)
-    }
+    invariant every fetch(done, _) returned page { has_page(written.bytes, layout, done, page) }
 
     spec before = written.bytes
-    proof count_grows(saved, next, frame)
-    prove count_below(saved, frame + 1) == page_count + 1
+    proof count_grows(layout.saved, next, frame)
+    prove count_below(layout.saved, frame + 1) == page_count + 1
     written.add_section(fetch(frame, read_page), add)
-    proof image_format.growing_keeps_image(before, written.bytes, frame_count, saved, page_count)
+    proof image_format.growing_keeps_image(before, written.bytes, layout, page_count)
     next = frame + 1
   }
 
-  proof count_grows(saved, next, frame_count)
+  proof count_grows(layout.saved, next, layout.frame_count)
   written
 }
 
-fn write_start<E>(frame_count: FrameCount, saved: BitSet, add: fn([u8]) fails E) -> Written {
-  proved require is_below(saved, frame_count)
+fn write_start<E>(layout: Layout, add: fn([u8]) fails E) -> Written {
+  proved require is_below(layout.saved, layout.frame_count)
   claim if succeeds {
-    starts_image(result.bytes, frame_count, saved, 0)
-      and result.bytes.size == offset_after(frame_count, 0)
+    starts_image(result.bytes, layout, 0) and result.bytes.size == offset_after(layout, 0)
   }
 
   var written = Written {}
-  written.add_section(concat([magic, u64(frame_count).le_bytes()]), add)
+  written.add_section(concat([magic, u64(layout.frame_count).le_bytes()]), add)
   spec header = written.bytes
-  written.add_section(encode_bitmap(frame_count, saved), add)
-  proof image_format.growing_keeps_header(header, written.bytes, frame_count)
+  written.add_section(encode_bitmap(layout.frame_count, layout.saved), add)
+  proof image_format.growing_keeps_header(header, written.bytes, layout.frame_count)
   written
 }
 
@@ -144,21 +141,20 @@ pub fn records_what_it_adds(before: Written, section: [u8]) -> ProofOnly<Bool> {
 // An image whose header, bitmap and size have been checked. Its pages from `next_frame` on are
 // still to be read.
 pub unique type Image {
-  pub readonly frame_count: FrameCount,
-  pub readonly saved: BitSet,
+  pub readonly layout: Layout,
   pub readonly next_frame: Size = 0,
   sections: SectionReader,
 }
-  claim is_below(@saved, @frame_count)
-  claim @sections.input.position() == offset_after(@frame_count, count_below(@saved, @next_frame))
+  claim is_below(@layout.saved, @layout.frame_count)
+  claim @sections.input.position() == offset_after(@layout, count_below(@layout.saved, @next_frame))
 
 pub spec fn Image.name(self) -> Str { @sections.input.name }
 
 // True if the file has the right size, and is undamaged as far as this has read.
 pub spec fn Image.has_checked(self, file: [u8]) -> Bool {
   opaque
-  file.size == offset_after(@frame_count, count_below(@saved, @frame_count))
-    and starts_image(file, @frame_count, @saved, count_below(@saved, @next_frame))
+  file.size == offset_after(@layout, count_below(@layout.saved, @layout.frame_count))
+    and starts_image(file, @layout, count_below(@layout.saved, @next_frame))
     and @sections.follows(file)
 }
 
@@ -186,10 +182,11 @@ pub fn open(path: Path) -> Image {
   var bitmap = List.filled(bitmap_size(frame_count), u8(0))
   sections.read(edit bitmap, :bad_bitmap)
   saved = decode_bitmap(bitmap)
+  layout = Layout { frame_count, saved }
   prove every file: List<u8> {
-    if io.holds(path.display(), file) and is_undamaged(file) { is_image(file, frame_count, saved) }
+    if io.holds(path.display(), file) and is_undamaged(file) { is_image(file, layout) }
   } by {
-    image_format.bitmap_is_unambiguous(file, frame_count, saved)
+    image_format.bitmap_is_unambiguous(file, layout)
   }
 
   if saved.first_from(frame_count) is not none { fail Damage.bad_bitmap }
@@ -197,7 +194,7 @@ pub fn open(path: Path) -> Image {
   expected_size = size(frame_count, bitmaps.count(saved, frame_count))
   if file_size < expected_size { fail Damage.too_short }
   if file_size > expected_size { fail Damage.too_long }
-  Image { frame_count, saved, sections }
+  Image { layout, sections }
 }
 
 fn decode_bitmap(bitmap: [u8]) -> BitSet {
@@ -209,26 +206,24 @@ fn decode_bitmap(bitmap: [u8]) -> BitSet {
 
 // The file is read in order, so this has to be the lowest saved frame that hasn't been read.
 pub fn Image.page(edit self, frame: Frame) -> Page {
-  require @saved.first_from(@next_frame) == frame
+  require @layout.saved.first_from(@next_frame) == frame
   claim if succeeds { @next_frame == frame + 1 }
   claim @name() == (old self).name()
   claim every file: List<u8> {
     if succeeds and io.holds(@name(), file) and (old self).has_checked(file) {
-      @has_checked(file) and has_page(file, @frame_count, @saved, frame, result)
+      @has_checked(file) and has_page(file, @layout, frame, result)
     }
   }
 
   claim every file: List<u8> {
-    if io.holds(@name(), file)
-        and (old self).has_checked(file)
-        and is_image(file, @frame_count, @saved) {
+    if io.holds(@name(), file) and (old self).has_checked(file) and is_image(file, @layout) {
       never fails Damage
     }
   }
 
   claim never panics
 
-  proof count_grows(@saved, @next_frame, frame)
+  proof count_grows(@layout.saved, @next_frame, frame)
   var page = zero_page
   @sections.read(edit page, :bad_page)
   @next_frame = frame + 1

@@ -9,7 +9,11 @@ fn sample_page(frame: Frame) -> Page { [u8.wrap(frame + 1); page_size] }
 
 fn encoded(frame_count: FrameCount, saved: [Size]) -> List<u8> {
   var bytes = List<u8>()
-  _ = write(frame_count, BitSet.of(saved), sample_page, piece => bytes.extend(piece))
+  _ = write(
+    Layout { frame_count, saved: BitSet.of(saved) },
+    sample_page,
+    piece => bytes.extend(piece),
+  )
   bytes
 }
 
@@ -20,7 +24,7 @@ fn opened(bytes: [u8]) -> Image {
 
 fn pages_in(bytes: [u8]) -> List<Page> {
   var image = opened(bytes)
-  image.saved.list().map(frame => image.page(frame))
+  image.layout.saved.list().map(frame => image.page(frame))
 }
 
 // Returns an image with right checksums, whatever its header and bitmap say.
@@ -48,7 +52,7 @@ test "an image reads back" (frames: List<u8>, unsaved_above: u8) {
   frame_count = (saved.last() else 0) + 1 + unsaved_above
   bytes = encoded(frame_count, saved)
   image = opened(bytes)
-  expect image.frame_count == frame_count and image.saved.list() == saved
+  expect image.layout.frame_count == frame_count and image.layout.saved.list() == saved
   expect pages_in(bytes) == saved.map(frame => sample_page(frame))
 }
 
@@ -82,7 +86,11 @@ test "pages that changed places are found" {
 
 test "a page that's left from an older image is found" {
   var older = List<u8>()
-  _ = write(10, BitSet.of([1, 9]), _ => zero_page, piece => older.extend(piece))
+  _ = write(
+    Layout { frame_count: 10, saved: BitSet.of([1, 9]) },
+    _ => zero_page,
+    piece => older.extend(piece),
+  )
   expect pages_in(concat([encoded(10, [1, 9])[..4132], older[4132..]])) fails Damage.bad_page
 }
 

@@ -12,6 +12,7 @@
 import bitset { BitSet }
 import crc
 import ./bitmaps { count_below, is_below }
+import ./layout { Layout }
 import ./memory { Frame, FrameCount }
 
 part proofs/image_format
@@ -54,45 +55,32 @@ pub spec fn is_bitmap_of(bytes: [u8], saved: BitSet) -> Bool {
 }
 
 // The offset that follows the header, the bitmap and this many pages.
-pub spec fn offset_after(frame_count: FrameCount, page_count: Int) -> Int {
-  20 + bitmap_bytes(frame_count) + 4 + 4100 * page_count
+pub spec fn offset_after(layout: Layout, page_count: Int) -> Int {
+  20 + bitmap_bytes(layout.frame_count) + 4 + 4100 * page_count
 }
 
 // True if the file starts with a header, a bitmap and this many pages, all with right checksums.
-pub spec fn starts_image(
-  file: [u8],
-  frame_count: FrameCount,
-  saved: BitSet,
-  page_count: Int,
-) -> Bool {
-  has_header(file, frame_count)
-    and has_bitmap(file, frame_count, saved)
-    and every index in 0..page_count { has_section(file, offset_after(frame_count, index), 4096) }
+pub spec fn starts_image(file: [u8], layout: Layout, page_count: Int) -> Bool {
+  has_header(file, layout.frame_count)
+    and has_bitmap(file, layout.frame_count, layout.saved)
+    and every index in 0..page_count { has_section(file, offset_after(layout, index), 4096) }
 }
 
-// True if the file is an undamaged image of these frames, with a page for each and nothing more.
-pub spec fn is_image(file: [u8], frame_count: FrameCount, saved: BitSet) -> Bool {
-  page_count = count_below(saved, frame_count)
-  is_below(saved, frame_count)
-    and starts_image(file, frame_count, saved, page_count)
-    and file.size == offset_after(frame_count, page_count)
+// True if the file is an undamaged image with this layout, a page for each saved frame and no more.
+pub spec fn is_image(file: [u8], layout: Layout) -> Bool {
+  page_count = count_below(layout.saved, layout.frame_count)
+  is_below(layout.saved, layout.frame_count)
+    and starts_image(file, layout, page_count)
+    and file.size == offset_after(layout, page_count)
 }
 
 pub spec fn is_undamaged(file: [u8]) -> Bool {
   opaque
-  any frame_count: FrameCount {
-    any saved: BitSet { is_image(file, frame_count, saved) }
-  }
+  any layout: Layout { is_image(file, layout) }
 }
 
 // True if this is the page that the file has for a saved frame, after those of the lower ones.
-pub spec fn has_page(
-  file: [u8],
-  frame_count: FrameCount,
-  saved: BitSet,
-  frame: Frame,
-  page: [u8],
-) -> Bool {
-  at = offset_after(frame_count, count_below(saved, frame))
+pub spec fn has_page(file: [u8], layout: Layout, frame: Frame, page: [u8]) -> Bool {
+  at = offset_after(layout, count_below(layout.saved, frame))
   at + 4096 <= file.size and file[at..at + 4096] == page
 }

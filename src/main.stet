@@ -208,7 +208,7 @@ fn wake_from(image_path: Path, loader: RangeList, verbose: Bool) -> Memory {
   memory = resume(edit source, planned)
 
   // Hibernating again has to give the same image.
-  again = image.write(source.frame_count, source.saved, frame => memory.page(frame), _ => {})
+  again = image.write(source.layout, frame => memory.page(frame), _ => {})
   if again.checksum != source.checksum() { restored_pages_differ() }
   memory
 }
@@ -226,14 +226,14 @@ fn report_and_plan(source: Image, loader: RangeList, verbose: Bool) -> Plan {
 
   // A loader may be anywhere in memory, and only the planner says that there's no room.
   claim (fails LoaderOutsideMemory(_))
-    == any range in loader.ranges { range.last >= source.frame_count }
+    == any range in loader.ranges { range.last >= source.layout.frame_count }
   claim if fails plan.NoRoom(refusal) { Plan.new failed refusal }
 
-  last_frame = source.frame_count - 1
+  last_frame = source.layout.frame_count - 1
   if loader.ranges.any(range => range.last > last_frame) { fail LoaderOutsideMemory { last_frame } }
   laptop = Laptop {
-    frame_count: source.frame_count,
-    saved: source.saved,
+    frame_count: source.layout.frame_count,
+    saved: source.layout.saved,
     loader: ranges.bitmap_of(loader.ranges),
     off_limits: OffLimits {},
   }
@@ -249,8 +249,8 @@ fn report_and_plan(source: Image, loader: RangeList, verbose: Bool) -> Plan {
 
 // True if the laptop has this image's saved frames, and just these ranges as its loader's.
 spec fn is_waking(laptop: Laptop, source: Image, loader: RangeList) -> Bool {
-  laptop.frame_count == source.frame_count
-    and identical(laptop.saved, source.saved)
+  laptop.frame_count == source.layout.frame_count
+    and identical(laptop.saved, source.layout.saved)
     and every frame: Int {
       laptop.loader.has(frame) == any range in loader.ranges { range.has(frame) }
     }

@@ -3,6 +3,7 @@
 // Each line has a range and a kind, as in "256-1023 used". The ranges have to follow each other
 // from frame 0, so that a forgotten line can't silently drop pages from the image.
 import bitset { BitSet }
+import ./layout { Layout }
 import ./memory { FrameCount, PageCount }
 import ./ranges { FrameRange, bitmap_of, parse_range }
 
@@ -132,3 +133,5 @@ pub fn MemoryMap.saved(self) -> BitSet {
 
   bitmap_of(@regions.filter(region => region.kind.is_saved).map(region => region.frames))
 }
+
+pub fn MemoryMap.layout(self) -> Layout { Layout { frame_count: @frame_count, saved: @saved() } }

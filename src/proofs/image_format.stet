@@ -1,15 +1,9 @@
 part of image_format
 
 // Adding to a file spoils nothing that it already has.
-pub proof fn growing_keeps_image(
-  file: [u8],
-  longer: [u8],
-  frame_count: FrameCount,
-  saved: BitSet,
-  page_count: Int,
-) {
-  require file.is_prefix_of(longer), starts_image(file, frame_count, saved, page_count)
-  claim starts_image(longer, frame_count, saved, page_count)
+pub proof fn growing_keeps_image(file: [u8], longer: [u8], layout: Layout, page_count: Int) {
+  require file.is_prefix_of(longer), starts_image(file, layout, page_count)
+  claim starts_image(longer, layout, page_count)
 }
 
 pub proof fn growing_keeps_header(file: [u8], longer: [u8], frame_count: FrameCount) {
@@ -18,46 +12,43 @@ pub proof fn growing_keeps_header(file: [u8], longer: [u8], frame_count: FrameCo
 }
 
 // A header and a bitmap can only be read in one way, so an undamaged file goes on as they say.
-pub proof fn bitmap_is_unambiguous(file: [u8], frame_count: FrameCount, saved: BitSet) {
-  require is_undamaged(file), starts_image(file, frame_count, saved, 0)
-  claim is_image(file, frame_count, saved)
+pub proof fn bitmap_is_unambiguous(file: [u8], layout: Layout) {
+  require is_undamaged(file), starts_image(file, layout, 0)
+  claim is_image(file, layout)
 
-  prove every other: BitSet {
-    if is_image(file, frame_count, other) { is_image(file, frame_count, saved) }
+  prove every other: Layout {
+    if is_image(file, other) { is_image(file, layout) }
   } by {
-    bitmaps_agree(file, frame_count, saved, other)
+    bitmaps_agree(file, layout, other)
   }
 }
 
-pub proof fn bitmaps_agree(file: [u8], frame_count: FrameCount, saved: BitSet, other: BitSet) {
-  require has_bitmap(file, frame_count, saved), has_bitmap(file, frame_count, other)
-  claim every frame: Int { saved.has(frame) == other.has(frame) }
-  claim every end: Size { count_below(saved, end) == count_below(other, end) }
+pub proof fn bitmaps_agree(file: [u8], layout: Layout, other: Layout) {
+  require starts_image(file, layout, 0), starts_image(file, other, 0)
+  claim layout.frame_count == other.frame_count
+  claim every frame: Int { layout.saved.has(frame) == other.saved.has(frame) }
+  claim every end: Size {
+    count_below(layout.saved, end) == count_below(other.saved, end)
+  }
 }
 
 // Changing any one byte of an image always leaves a damaged one.
-pub proof fn changed_byte_is_damage(
-  file: [u8],
-  frame_count: FrameCount,
-  saved: BitSet,
-  at: Size,
-  byte: u8,
-) {
-  require is_image(file, frame_count, saved), at < file.size, byte != file[at]
+pub proof fn changed_byte_is_damage(file: [u8], layout: Layout, at: Size, byte: u8) {
+  require is_image(file, layout), at < file.size, byte != file[at]
   claim not is_undamaged(file.with_item_at(at, byte))
 
   // The sections before the change still say where the changed one is.
   changed = file.with_item_at(at, byte)
   change_spoils_its_section(file, at, byte, 0, 16)
   if at < 20 { return }
-  prove has_header(changed, frame_count)
+  prove has_header(changed, layout.frame_count)
 
-  change_spoils_its_section(file, at, byte, 20, bitmap_bytes(frame_count))
-  if at < offset_after(frame_count, 0) { return }
+  change_spoils_its_section(file, at, byte, 20, bitmap_bytes(layout.frame_count))
+  if at < offset_after(layout, 0) { return }
 
-  index = (at - offset_after(frame_count, 0)) / 4100
-  change_spoils_its_section(file, at, byte, offset_after(frame_count, index), 4096)
-  if is_undamaged(changed) { bitmap_is_unambiguous(changed, frame_count, saved) }
+  index = (at - offset_after(layout, 0)) / 4100
+  change_spoils_its_section(file, at, byte, offset_after(layout, index), 4096)
+  if is_undamaged(changed) { bitmap_is_unambiguous(changed, layout) }
 }
 
 proof fn change_spoils_its_section(file: [u8], at: Int, byte: u8, start: Int, size: Int) {
@@ -74,14 +65,9 @@ proof fn change_spoils_its_section(file: [u8], at: Int, byte: u8, start: Int, si
 }
 
 // So does cutting it short or adding to it, since no image starts with another.
-pub proof fn changed_size_is_damage(
-  file: [u8],
-  frame_count: FrameCount,
-  saved: BitSet,
-  longer: [u8],
-) {
-  require is_image(file, frame_count, saved), file.is_prefix_of(longer), file.size < longer.size
+pub proof fn changed_size_is_damage(file: [u8], layout: Layout, longer: [u8]) {
+  require is_image(file, layout), file.is_prefix_of(longer), file.size < longer.size
   claim not is_undamaged(longer)
 
-  if is_undamaged(longer) { bitmap_is_unambiguous(longer, frame_count, saved) }
+  if is_undamaged(longer) { bitmap_is_unambiguous(longer, layout) }
 }
