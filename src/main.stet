@@ -7,16 +7,17 @@ import ./image { Image }
 import ./image_format { is_undamaged }
 import ./memory { Memory, Page, words_per_page, zero_page }
 import ./memory_map { MemoryMap }
-import ./off_limits { OffLimits }
-import ./plan { Laptop, Plan }
+import ./plan { Plan }
 import ./ranges { RangeList }
 import ./regular_file
 import ./report
 import ./restore as restoration
+import ./waking { Misplaced, TakenHomes, Waking }
 
 const no_room_code = 1
 const bad_input_code = 2
 const damaged_code = 3
+const taken_homes_code = 4
 
 // Saves a simulated laptop's memory, and restores every page to its original frame.
 type Command =
@@ -35,27 +36,34 @@ data Save {
 }
 
 data Planning {
-  loader: RangeList,  // the frames that the loader occupies, as in 16-31,0x80-0xff
-  verbose: Bool,      // list the frames that the final copy uses
+  loader: RangeList,     // the frames that the loader occupies, as in 16-31,0x80-0xff
+  reserved: RangeList?,  // more frames that the firmware reserves on waking
+  verbose: Bool,         // list the frames that the final copy uses
 }
 
 data Restoring {
-  loader: RangeList,  // the frames that the loader occupies, as in 16-31,0x80-0xff
-  verbose: Bool,      // list the frames that the final copy uses
-  out: cli.File?,     // where to write a dump of the restored memory
+  loader: RangeList,     // the frames that the loader occupies, as in 16-31,0x80-0xff
+  reserved: RangeList?,  // more frames that the firmware reserves on waking
+  verbose: Bool,         // list the frames that the final copy uses
+  out: cli.File?,        // where to write a dump of the restored memory
 }
 
 Command is cli.Cli
 Fill is cli.Cli { out as "-o --out DUMP" }
 Save is cli.Cli { out as "-o --out IMAGE" }
-Planning is cli.Cli { loader as "-l --loader RANGES", verbose as "-v --verbose" }
+
+Planning is cli.Cli {
+  loader as "-l --loader RANGES", reserved as "--reserved RANGES", verbose as "-v --verbose"
+}
 
 Restoring is cli.Cli {
-  loader as "-l --loader RANGES", verbose as "-v --verbose", out as "-o --out DUMP"
+  loader as "-l --loader RANGES",
+  reserved as "--reserved RANGES",
+  verbose as "-v --verbose",
+  out as "-o --out DUMP"
 }
 
 type OutputIsInput {}
-type LoaderOutsideMemory { last_frame: Int }
 
 // A dump or an image is never opened without asking what kind of file it is.
 claim never uses io.reader
@@ -79,10 +87,13 @@ fn main() -> u8 {
       )
       image.Damage(damage) =>
         io.report(damaged_code, "shuffle: can't use the image: {damage.message}")
-      LoaderOutsideMemory(outside) => io.report(
-        bad_input_code,
-        "shuffle: --loader goes past the laptop's last frame, which is {outside.last_frame}",
-      )
+      TakenHomes(taken) => {
+        // `io.report` would cut a long list short.
+        homes = report.frames_text(taken.homes)
+        io.print_error("shuffle: the firmware has taken saved frames: {homes}")
+        taken_homes_code
+      }
+      Misplaced(problem) => io.report(bad_input_code, "shuffle: {problem}")
       memory_map.BadMap(problem) => io.report(bad_input_code, "shuffle: {problem}")
       dump.WrongSize(size) => io.report(
         bad_input_code,
@@ -101,10 +112,13 @@ fn run(command: Command) {
     :fill(map, options) => fill(map.path(), options.seed, options.out.path())
     :save(map, dump_file, options) => save(map.path(), dump_file.path(), options.out.path())
     :plan(image_file, options) => {
-      _ = report_and_plan(image.open(image_file.path()), options.loader, options.verbose)
+      waking = Waking(options.loader, options.reserved)
+      _ = report_and_plan(image.open(image_file.path()), waking, options.verbose)
     }
-    :restore(image_file, options) =>
-      restore(image_file.path(), options.loader, options.verbose, options.out?.path())
+    :restore(image_file, options) => {
+      waking = Waking(options.loader, options.reserved)
+      restore(image_file.path(), waking, options.verbose, options.out?.path())
+    }
   }
 }
 
@@ -146,10 +160,10 @@ fn save(map_path: Path, dump_path: Path, out: Path) {
   io.write_stdout(report.of_image(map, map.count(:used)))
 }
 
-fn restore(image_path: Path, loader: RangeList, verbose: Bool, out: Path?) {
+fn restore(image_path: Path, waking: Waking, verbose: Bool, out: Path?) {
   // The dump gets each frame of the restored memory, in order. A refused image writes nothing.
   claim before dump.save(path, _, _) {
-    out is some(given) and path == given and wake_from(image_path, loader, _) returned _
+    out is some(given) and path == given and wake_from(image_path, waking, _) returned _
   }
 
   claim before dump.add_page(page, _) {
@@ -157,12 +171,12 @@ fn restore(image_path: Path, loader: RangeList, verbose: Bool, out: Path?) {
   }
 
   claim if succeeds {
-    last wake_from(image_path, loader, _) returned memory
+    last wake_from(image_path, waking, _) returned memory
       and (out is none or dump.add_page.calls.size == memory.frame_count())
   }
 
   if out is some(path) { refuse_overwrite(image_path, path) }
-  memory = wake_from(image_path, loader, verbose)
+  memory = wake_from(image_path, waking, verbose)
   if out is some(path) {
     dump.save(path, memory.frame_count(), frame => memory.page(frame))
   }
@@ -172,7 +186,7 @@ fn restore(image_path: Path, loader: RangeList, verbose: Bool, out: Path?) {
   )
 }
 
-fn wake_from(image_path: Path, loader: RangeList, verbose: Bool) -> Memory {
+fn wake_from(image_path: Path, waking: Waking, verbose: Bool) -> Memory {
   // Every page that was saved is in its original frame, with its original bytes.
   claim every file: List<u8> {
     every map: MemoryMap {
@@ -195,8 +209,8 @@ fn wake_from(image_path: Path, loader: RangeList, verbose: Bool) -> Memory {
   claim if fails plan.NoRoom(refusal) { Plan.new failed refusal and resume never called }
   claim if fails { restoration.hand_over never called }
 
-  // The plan that's carried out is the one that was reported, for the loader that was given.
-  claim before report_and_plan(_, given, _) { given == loader }
+  // The plan that's carried out is the one that was reported, for the ranges that were given.
+  claim before report_and_plan(_, given, _) { given == waking }
   claim before resume(_, planned) {
     last report_and_plan returned reported and identical(reported, planned)
   }
@@ -204,7 +218,7 @@ fn wake_from(image_path: Path, loader: RangeList, verbose: Bool) -> Memory {
   claim never uses files except [files.read]
 
   var source = image.open(image_path)
-  planned = report_and_plan(source, loader, verbose)
+  planned = report_and_plan(source, waking, verbose)
   memory = resume(edit source, planned)
 
   // Hibernating again has to give the same image.
@@ -216,28 +230,26 @@ fn wake_from(image_path: Path, loader: RangeList, verbose: Bool) -> Memory {
 fn restored_pages_differ() -> never { panic("the restored pages differ from the image's") }
 
 // The report comes first, so that a refusal shows where the memory would have gone.
-fn report_and_plan(source: Image, loader: RangeList, verbose: Bool) -> Plan {
+fn report_and_plan(source: Image, waking: Waking, verbose: Bool) -> Plan {
   claim before Plan.new(laptop) {
     any io.write_stdout(text) returned _ { report.shows_cost(text, laptop) }
   }
 
-  claim before Plan.new(laptop) { is_waking(laptop, source, loader) }
-  claim if succeeds { is_waking(result.laptop, source, loader) }
+  claim before Plan.new(laptop) { waking.gives(laptop, source.layout) }
+  claim if succeeds { waking.gives(result.laptop, source.layout) }
 
-  // A loader may be anywhere in memory, and only the planner says that there's no room.
-  claim (fails LoaderOutsideMemory(_))
-    == any range in loader.ranges { range.last >= source.layout.frame_count }
-  claim if fails plan.NoRoom(refusal) { Plan.new failed refusal }
-
-  last_frame = source.layout.frame_count - 1
-  if loader.ranges.any(range => range.last > last_frame) { fail LoaderOutsideMemory { last_frame } }
-  laptop = Laptop {
-    frame_count: source.layout.frame_count,
-    saved: source.layout.saved,
-    loader: ranges.bitmap_of(loader.ranges),
-    off_limits: OffLimits {},
+  // Misplaced ranges are refused first, and then taken homes. Neither gets a report or a plan.
+  claim (fails Misplaced(_)) == waking.is_misplaced(source.layout)
+  claim (fails TakenHomes(_))
+    == (not waking.is_misplaced(source.layout) and waking.takes_a_home(source.layout))
+  claim if fails Misplaced(_) or fails TakenHomes(_) {
+    io.write_stdout never called and Plan.new never called
   }
 
+  // Only the planner says that there's no room.
+  claim if fails plan.NoRoom(refusal) { Plan.new failed refusal }
+
+  laptop = waking.laptop(source.layout)
   io.write_stdout(report.of_cost(laptop))
   planned = Plan(laptop)
   if verbose and planned.final_copy is some(final_copy) {
@@ -245,15 +257,6 @@ fn report_and_plan(source: Image, loader: RangeList, verbose: Bool) -> Plan {
   }
 
   planned
-}
-
-// True if the laptop has this image's saved frames, and just these ranges as its loader's.
-spec fn is_waking(laptop: Laptop, source: Image, loader: RangeList) -> Bool {
-  laptop.frame_count == source.layout.frame_count
-    and identical(laptop.saved, source.layout.saved)
-    and every frame: Int {
-      laptop.loader.has(frame) == any range in loader.ranges { range.has(frame) }
-    }
 }
 
 fn refuse_overwrite(input: Path, out: Path) {

@@ -21,6 +21,10 @@ fn bad_input(message: Str) -> CommandResult {
   CommandResult { exit_code: 2, stderr: "shuffle: {message}\n" }
 }
 
+fn taken_homes(ranges: Str) -> CommandResult {
+  CommandResult { exit_code: 4, stderr: "shuffle: the firmware has taken saved frames: {ranges}\n" }
+}
+
 test "a seed decides a dump's bytes" with scenarios {
   with_image(() => {
     expect run_command("fill map -o same --seed 1").exit_code == 0
@@ -169,6 +173,8 @@ test "an option that's given twice is refused, so that neither value is dropped"
   (arguments, option) = each(
     ("plan image --loader 0-5 --loader 15", "--loader"),
     ("restore image -l 0-5 --loader 15 -o new", "--loader"),
+    ("plan image -l 0 --reserved 1 --reserved 15", "--reserved"),
+    ("restore image -l 0 --reserved 1 --reserved 15 -o new", "--reserved"),
     ("restore image -l 0 -o other --out new", "--out"),
     ("save map ram -o other --out new", "--out"),
     ("fill map --seed 1 --seed 2 -o new", "--seed"),
@@ -277,5 +283,35 @@ test "a folder is called a folder, and a huge map is refused by its dump's size"
     for arguments in ["save map maps -o new", "plan maps --loader 0"] {
       expect run_command(arguments) == bad_input("\"maps\": it's a folder")
     }
+  })
+}
+
+test "the firmware can reserve frames on waking, though the map had none" with scenarios {
+  with_image(() => {
+    restored = run_command("restore image --loader 0 --reserved 6,4,0x4 -v -o woken")
+    expect restored.exit_code == 0 and restored.stdout.starts_with("""
+      Memory                             16 pages      64 KiB
+        reserved                          2 pages       8 KiB
+      Loader                              1 page        4 KiB
+      """)
+    expect restored.stdout.contains("Copy code:   5\nPage tables: 7-9\n")
+
+    woken = bytes_of("woken")
+    expect woken[..4 * 4096] == bytes_of("ram")[..4 * 4096]
+    for frame in [4, 6] {
+      expect woken[frame * 4096..][..4096].all(byte => byte == 0xee)
+    }
+
+    expect run_command("plan image --loader 0 --reserved 2-10") == taken_homes("2-3,10")
+  })
+}
+
+test "every taken home is listed, however many there are" with scenarios {
+  map = List.filled_by(400, at => "{2 * at} free\n{2 * at + 1} used\n").join("")
+  scenarios.run(main, autostart: false, files: [("map", map)], () => {
+    write_file("ram", List.filled(800 * 4096, u8(0)))
+    expect run_command("save map ram -o image").exit_code == 0
+    expect run_command("plan image --loader 0 --reserved 1-799")
+      == taken_homes(List.filled_by(400, at => "{2 * at + 1}").join(","))
   })
 }

@@ -14,3 +14,13 @@ pub fn OffLimits.is_below(self, end: Int) -> Bool {
 pub fn OffLimits.has_any(self, frames: BitSet) -> Bool {
   @reserved.has_any(frames) or @holes.has_any(frames)
 }
+
+// Returns those of the frames that are off limits.
+pub fn OffLimits.among(self, frames: BitSet) -> BitSet {
+  claim every frame: Int { result.has(frame) == (@has(frame) and frames.has(frame)) }
+
+  var found = copy @reserved
+  found.add_all(@holes)
+  found.retain_all(frames)
+  found
+}

@@ -96,7 +96,7 @@ pub fn of_frames(final_copy: FinalCopy) -> Text {
   text
 }
 
-fn frames_text(frames: [Frame]) -> Text { RangeList { ranges: ranges_of(frames) }.text() }
+pub fn frames_text(frames: [Frame]) -> Text { RangeList { ranges: ranges_of(frames) }.text() }
 
 fn row_unless_zero(label: Str, pages: PageCount) -> Text {
   if pages == 0 { "" } else { row(label, pages) }

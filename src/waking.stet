@@ -1,0 +1,81 @@
+// Checks what the loader and the firmware occupy on waking against an image, before it's planned.
+import ./layout { Layout }
+import ./memory { Frame }
+import ./off_limits { OffLimits }
+import ./plan { Laptop }
+import ./ranges { FrameRange, RangeList, bitmap_of }
+
+// The frames of --loader and of --reserved.
+pub data Waking { loader: List<FrameRange>, reserved: List<FrameRange> }
+
+pub fn Waking.new(loader: RangeList, reserved: RangeList?) -> Waking {
+  Waking { loader: loader.ranges, reserved: reserved?.ranges else [] }
+}
+
+// True if the laptop has the image's saved frames, and just these ranges as its loader's and as
+// reserved.
+pub spec fn Waking.gives(self, laptop: Laptop, layout: Layout) -> Bool {
+  laptop.frame_count == layout.frame_count
+    and identical(laptop.saved, layout.saved)
+    and every frame: Int {
+      laptop.loader.has(frame) == covers(@loader, frame)
+        and laptop.off_limits.reserved.has(frame) == covers(@reserved, frame)
+    }
+}
+
+pub spec fn Waking.is_misplaced(self, layout: Layout) -> Bool {
+  goes_outside(@loader, layout)
+    or goes_outside(@reserved, layout)
+    or any frame: Int { @is_loader_off_limits(frame) }
+}
+
+spec fn Waking.is_loader_off_limits(self, frame: Int) -> Bool {
+  covers(@loader, frame) and covers(@reserved, frame)
+}
+
+pub spec fn Waking.takes_a_home(self, layout: Layout) -> Bool {
+  any frame: Int { layout.saved.has(frame) and covers(@reserved, frame) }
+}
+
+spec fn covers(ranges: [FrameRange], frame: Int) -> Bool {
+  any range in ranges { range.has(frame) }
+}
+
+spec fn goes_outside(ranges: [FrameRange], layout: Layout) -> Bool {
+  any range in ranges { range.last >= layout.frame_count }
+}
+
+pub type Misplaced =
+  | loader_outside(last_frame: Int)
+  | reserved_outside(last_frame: Int)
+  | loader_in_reserved(frame: Int)
+
+pub Misplaced is Shown {
+  fn text(self) -> LogLine {
+    match self {
+      :loader_outside(last) => "--loader goes past the laptop's last frame, which is {last}"
+      :reserved_outside(last) => "--reserved goes past the laptop's last frame, which is {last}"
+      :loader_in_reserved(frame) => "the loader can't be in frame {frame}, which is reserved"
+    }
+  }
+}
+
+// The homes of saved pages that the firmware has reserved, lowest first.
+pub data TakenHomes { homes: List<Frame> } where homes.size > 0
+
+pub fn Waking.laptop(self, layout: Layout) -> Laptop {
+  // This comes before the bitmaps are made, since a range that's far outside would need a huge one.
+  last = layout.frame_count - 1
+  if @loader.any(range => range.last > last) { fail Misplaced.loader_outside(last) }
+  if @reserved.any(range => range.last > last) { fail Misplaced.reserved_outside(last) }
+
+  loader = bitmap_of(@loader)
+  off_limits = OffLimits { reserved: bitmap_of(@reserved) }
+  if off_limits.among(loader).first_from(0) is some(frame) {
+    fail Misplaced.loader_in_reserved(frame)
+  }
+
+  taken = off_limits.among(layout.saved).list()
+  if not taken.is_empty() { fail TakenHomes { homes: taken.map(home => Frame(home)) } }
+  Laptop { frame_count: layout.frame_count, saved: layout.saved, loader, off_limits }
+}
