@@ -10,9 +10,12 @@ import ./image_format {
 }
 import ./layout { Layout }
 import ./memory { Frame, FrameCount, Page, PageCount, fetch, page_size, zero_page }
+import ./off_limits { OffLimits }
 import ./regular_file
 
-const magic = "HIBSHUF1"
+const plain_magic = "HIBSHUF1"
+const off_limits_magic = "HIBSHUF2"
+const magic_size = 8
 const header_size = 16
 const checksum_size = 4
 
@@ -20,6 +23,7 @@ pub table Damage | message: LogLine {
   not_an_image   | "it isn't a hibernation image"
   bad_header     | "its header is damaged"
   bad_bitmap     | "its bitmap is damaged"
+  overlap        | "it has a frame in two bitmaps"
   bad_page       | "one of its pages is damaged"
   too_short      | "it's cut short"
   too_long       | "it has bytes after its last page"
@@ -27,8 +31,15 @@ pub table Damage | message: LogLine {
 
 pub fn bitmap_size(frame_count: FrameCount) -> Int { 8 * frame_count.ceil_div(64) }
 
-pub fn size(frame_count: FrameCount, page_count: PageCount) -> Int {
-  header_size + bitmap_size(frame_count) + page_count * page_size + (2 + page_count) * checksum_size
+pub fn bitmap_count(has_off_limits: Bool) -> Int {
+  if has_off_limits { 3 } else { 1 }
+}
+
+pub fn size(frame_count: FrameCount, has_off_limits: Bool, page_count: PageCount) -> Int {
+  header_size
+    + checksum_size
+    + bitmap_count(has_off_limits) * (bitmap_size(frame_count) + checksum_size)
+    + page_count * (page_size + checksum_size)
 }
 
 // What has been written so far, and its last checksum. Only claims can read the bytes.
@@ -44,7 +55,7 @@ pub fn write<E>(
   read_page: fn(Frame) -> Page fails E,
   add: fn([u8]) fails E,
 ) -> Written {
-  require layout.saved.first_from(layout.frame_count) is none
+  proved require layout.is_sound()
   claim if succeeds { is_image(result.bytes, layout) }
 
   // Each saved page is read, and goes in its own place. No other page is even read.
@@ -86,25 +97,36 @@ pub fn write<E>(
 }
 
 fn write_start<E>(layout: Layout, add: fn([u8]) fails E) -> Written {
-  proved require is_below(layout.saved, layout.frame_count)
+  proved require layout.is_sound()
   claim if succeeds {
     starts_image(result.bytes, layout, 0) and result.bytes.size == offset_after(layout, 0)
   }
 
+  magic = if layout.off_limits is none { plain_magic } else { off_limits_magic }
   var written = Written {}
   written.add_section(concat([magic, u64(layout.frame_count).le_bytes()]), add)
   spec header = written.bytes
   written.add_section(encode_bitmap(layout.frame_count, layout.saved), add)
-  proof image_format.growing_keeps_header(header, written.bytes, layout.frame_count)
+  if layout.off_limits is some(off_limits) {
+    written.add_section(encode_bitmap(layout.frame_count, off_limits.reserved), add)
+    written.add_section(encode_bitmap(layout.frame_count, off_limits.holes), add)
+  }
+
+  proof image_format.growing_keeps_header(
+    header,
+    written.bytes,
+    layout.frame_count,
+    layout.off_limits is not none,
+  )
   written
 }
 
-fn encode_bitmap(frame_count: FrameCount, saved: BitSet) -> List<u8> {
-  proved require is_below(saved, frame_count)
-  claim result.size == bitmap_size(frame_count) and is_bitmap_of(result, saved)
+fn encode_bitmap(frame_count: FrameCount, frames: BitSet) -> List<u8> {
+  proved require is_below(frames, frame_count)
+  claim result.size == bitmap_size(frame_count) and is_bitmap_of(result, frames)
   claim never panics
 
-  words = saved.key()
+  words = frames.key()
   var bitmap = List.filled(bitmap_size(frame_count), u8(0))
   for index, word in words {
     invariant every done in 0..index { bitmap.load_le64(8 * done) == words[done] }
@@ -138,14 +160,14 @@ pub fn records_what_it_adds(before: Written, section: [u8]) -> ProofOnly<Bool> {
   proof_only(written.bytes == before.bytes + added)
 }
 
-// An image whose header, bitmap and size have been checked. Its pages from `next_frame` on are
+// An image whose header, bitmaps and size have been checked. Its pages from `next_frame` on are
 // still to be read.
 pub unique type Image {
   pub readonly layout: Layout,
   pub readonly next_frame: Size = 0,
   sections: SectionReader,
 }
-  claim is_below(@layout.saved, @layout.frame_count)
+  claim @layout.is_sound()
   claim @sections.input.position() == offset_after(@layout, count_below(@layout.saved, @next_frame))
 
 pub spec fn Image.name(self) -> Str { @sections.input.name }
@@ -175,23 +197,15 @@ pub fn open(path: Path) -> Image {
   handle = regular_file.open(path)
   file_size = handle.size()
   var sections = SectionReader { input: handle.into_reader() }
-  frame_count = sections.read_header()
-
-  // This stops a small file from asking for a huge bitmap.
-  if file_size < size(frame_count, 0) { fail Damage.too_short }
-  var bitmap = List.filled(bitmap_size(frame_count), u8(0))
-  sections.read(edit bitmap, :bad_bitmap)
-  saved = decode_bitmap(bitmap)
-  layout = Layout { frame_count, saved }
+  layout = sections.read_layout(file_size)
   prove every file: List<u8> {
     if io.holds(path.display(), file) and is_undamaged(file) { is_image(file, layout) }
   } by {
     image_format.bitmap_is_unambiguous(file, layout)
   }
 
-  if saved.first_from(frame_count) is not none { fail Damage.bad_bitmap }
-
-  expected_size = size(frame_count, bitmaps.count(saved, frame_count))
+  page_count = bitmaps.count(layout.saved, layout.frame_count)
+  expected_size = size(layout.frame_count, layout.off_limits is not none, page_count)
   if file_size < expected_size { fail Damage.too_short }
   if file_size > expected_size { fail Damage.too_long }
   Image { layout, sections }
@@ -241,25 +255,66 @@ spec fn SectionReader.follows(self, file: [u8]) -> Bool {
   @checksum == checksum_before(file, @input.position())
 }
 
-fn SectionReader.read_header(edit self) -> FrameCount {
+fn SectionReader.read_layout(edit self, file_size: Int) -> Layout {
+  proved require @input.position() == 0 and @checksum == 0
+
+  header = @read_header()
+  frame_count = header.frame_count
+
+  // This stops a small file from asking for a huge bitmap.
+  if file_size < bitmap_size(frame_count) { fail Damage.too_short }
+  saved = @read_bitmap(frame_count)
+  if not header.has_off_limits { return Layout { frame_count, saved } }
+
+  reserved = @read_bitmap(frame_count)
+  holes = @read_bitmap(frame_count)
+  if saved.has_any(reserved) or saved.has_any(holes) or reserved.has_any(holes) {
+    fail Damage.overlap
+  }
+
+  Layout { frame_count, saved, off_limits: OffLimits { reserved, holes } }
+}
+
+data Header { frame_count: FrameCount, has_off_limits: Bool }
+
+fn SectionReader.read_header(edit self) -> Header {
   proved require @input.position() == 0 and @checksum == 0
   claim @input.name == old @input.name
   claim if succeeds { @input.position() == header_size + checksum_size }
   claim every file: List<u8> {
-    if succeeds and io.holds(@input.name, file) { has_header(file, result) and @follows(file) }
+    if succeeds and io.holds(@input.name, file) {
+      has_header(file, result.frame_count, result.has_off_limits) and @follows(file)
+    }
   }
 
   claim every file: List<u8> {
     every frame_count: FrameCount {
-      if io.holds(@input.name, file) and has_header(file, frame_count) { never fails Damage }
+      every has_off_limits: Bool {
+        if io.holds(@input.name, file) and has_header(file, frame_count, has_off_limits) {
+          never fails Damage
+        }
+      }
     }
   }
 
-  _ = @input.fill(magic.size)
-  if not @input.buffered().starts_with(magic) { fail Damage.not_an_image }
+  _ = @input.fill(magic_size)
+  has_off_limits = @input.buffered().starts_with(off_limits_magic)
+  if not has_off_limits and not @input.buffered().starts_with(plain_magic) {
+    fail Damage.not_an_image
+  }
+
   var header = [u8(0); header_size]
   @read(edit header, :bad_header)
-  FrameCount.of(header.load_le64(magic.size)) else fail Damage.bad_header
+  frame_count = FrameCount.of(header.load_le64(magic_size)) else fail Damage.bad_header
+  Header { frame_count, has_off_limits }
+}
+
+fn SectionReader.read_bitmap(edit self, frame_count: FrameCount) -> BitSet {
+  var bitmap = List.filled(bitmap_size(frame_count), u8(0))
+  @read(edit bitmap, :bad_bitmap)
+  frames = decode_bitmap(bitmap)
+  if frames.first_from(frame_count) is not none { fail Damage.bad_bitmap }
+  frames
 }
 
 fn SectionReader.read(edit self, edit section: [u8], damage: Damage) {

@@ -27,11 +27,15 @@ fn pages_in(bytes: [u8]) -> List<Page> {
   image.layout.saved.list().map(frame => image.page(frame))
 }
 
-// Returns an image with right checksums, whatever its header and bitmap say.
-fn forged(frame_count: u64, bitmap: u64) -> List<u8> {
+// Returns an image with right checksums, whatever its header and one-word bitmaps say.
+fn forged(frame_count: u64, words: [u64]) -> List<u8> {
+  magic = if words.size == 1 { "HIBSHUF1" } else { "HIBSHUF2" }
   var bytes = List<u8>(), written = Written {}
   written.add_section(concat([magic, frame_count.le_bytes()]), piece => bytes.extend(piece))
-  written.add_section(bitmap.le_bytes(), piece => bytes.extend(piece))
+  for word in words {
+    written.add_section(word.le_bytes(), piece => bytes.extend(piece))
+  }
+
   bytes
 }
 
@@ -111,7 +115,46 @@ test "a wrong size is found before any page is read" {
 }
 
 test "impossible numbers are refused even with right checksums" {
-  expect opened(forged(each(0, max_frames + 1, u64.max_value()), 0)) fails Damage.bad_header
-  expect opened(forged(max_frames, 0)) fails Damage.too_short
-  expect opened(forged(10, 1 << 10)) fails Damage.bad_bitmap
+  expect opened(forged(each(0, max_frames + 1, u64.max_value()), [0])) fails Damage.bad_header
+  expect opened(forged(max_frames, [0])) fails Damage.too_short
+  expect opened(forged(10, [1 << 10])) fails Damage.bad_bitmap
+}
+
+fn encoded_with_off_limits() -> List<u8> {
+  off_limits = OffLimits { reserved: BitSet.of([0, 9]), holes: BitSet.of([2, 3]) }
+  layout = Layout { frame_count: 10, saved: BitSet.of([1]), off_limits }
+  var bytes = List<u8>()
+  _ = write(layout, sample_page, piece => bytes.extend(piece))
+  bytes
+}
+
+test "the format with three bitmaps, worked by hand" {
+  bytes = encoded_with_off_limits()
+  expect bytes.size == 20 + 3 * 12 + 4100
+  expect bytes.starts_with("HIBSHUF2") and bytes[8..16] == [10, 0, 0, 0, 0, 0, 0, 0]
+  expect [20, 32, 44].map(at => bytes.load_le64(at)) == [0b10, 0b10_0000_0001, 0b1100]
+  expect bytes[56..4152] == sample_page(1)
+
+  // These came from another implementation of CRC-32C.
+  expect [16, 28, 40, 52, 4152].map(at => Int(bytes.load_le32(at)))
+    == [0xc032_f3d7, 0x1f25_256d, 0xe2b2_8747, 0x57d9_a02d, 0x758d_f0ad]
+
+  off_limits = opened(bytes).layout.off_limits else panic("the image should have three bitmaps")
+  expect off_limits.reserved.list() == [0, 9] and off_limits.holes.list() == [2, 3]
+  expect pages_in(bytes) == [sample_page(1)]
+}
+
+test "damage to any of three bitmaps is found before a page is read" {
+  at = each(20..56)
+  var bytes = encoded_with_off_limits()
+  expect opened(bytes[..at]) fails Damage.too_short
+  expect opened(bytes + [0]) fails Damage.too_long
+  bytes[at] ^= u8(1) << (at % 8)
+  expect opened(bytes) fails Damage.bad_bitmap
+}
+
+test "a frame in two bitmaps, or past the last, is refused even with right checksums" {
+  expect opened(forged(10, each([4, 4, 0], [4, 0, 4], [0, 4, 4]))) fails Damage.overlap
+  expect opened(forged(10, each([0, 1 << 10, 0], [0, 0, 1 << 10]))) fails Damage.bad_bitmap
+  expect opened(forged(max_frames, [0, 0, 1])) fails Damage.too_short
 }

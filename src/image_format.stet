@@ -7,11 +7,14 @@
 //   bitmap   a bit for each frame, lowest first, that's set if it was saved, in whole 64-bit words
 //   pages    a section of 4,096 bytes for each saved frame, lowest first
 //
+// If the laptop has reserved frames or holes, the header starts with "HIBSHUF2", and two more
+// bitmaps follow the first: the reserved frames, and then the holes. No frame is in two bitmaps.
+//
 // Each section is followed by the 4-byte CRC-32C of all the sections so far. So damage is found
 // before the section is used, and so is a page that's out of place or left from an older image.
 import bitset { BitSet }
 import crc
-import ./bitmaps { count_below, is_below }
+import ./bitmaps { count_below }
 import ./layout { Layout }
 import ./memory { Frame, FrameCount }
 
@@ -31,45 +34,67 @@ pub spec fn has_section(file: [u8], at: Int, size: Int) -> Bool {
       == crc.crc32c_of(checksum_before(file, at), file[at..at + size])
 }
 
-pub spec fn has_header(file: [u8], frame_count: FrameCount) -> Bool {
+pub spec fn has_header(file: [u8], frame_count: FrameCount, has_off_limits: Bool) -> Bool {
   opaque
-  has_section(file, 0, 16) and file[..8] == "HIBSHUF1" and file.load_le64(8) == frame_count
+  has_section(file, 0, 16)
+    and file[..8] == (if has_off_limits { "HIBSHUF2" } else { "HIBSHUF1" })
+    and file.load_le64(8) == frame_count
 }
 
-pub spec fn has_bitmap(file: [u8], frame_count: FrameCount, saved: BitSet) -> Bool {
+pub spec fn has_bitmap(file: [u8], at: Int, frame_count: FrameCount, frames: BitSet) -> Bool {
   opaque
   size = bitmap_bytes(frame_count)
-  has_section(file, 20, size) and is_bitmap_of(file[20..20 + size], saved)
+  has_section(file, at, size) and is_bitmap_of(file[at..at + size], frames)
+}
+
+spec fn has_bitmaps(file: [u8], layout: Layout) -> Bool {
+  frame_count = layout.frame_count
+  has_bitmap(file, bitmap_offset(frame_count, 0), frame_count, layout.saved)
+    and if layout.off_limits is some(off_limits) {
+      has_bitmap(file, bitmap_offset(frame_count, 1), frame_count, off_limits.reserved)
+        and has_bitmap(file, bitmap_offset(frame_count, 2), frame_count, off_limits.holes)
+    }
+}
+
+// The offset that follows the header and this many bitmaps.
+pub spec fn bitmap_offset(frame_count: FrameCount, count: Int) -> Int {
+  20 + count * (bitmap_bytes(frame_count) + 4)
 }
 
 pub spec fn bitmap_bytes(frame_count: FrameCount) -> Int { (frame_count + 63) / 64 * 8 }
 
-pub spec fn is_bitmap_of(bytes: [u8], saved: BitSet) -> Bool {
+pub spec fn is_bitmap_of(bytes: [u8], frames: BitSet) -> Bool {
   opaque
   every frame: Int {
-    saved.has(frame)
+    frames.has(frame)
       == (0 <= frame
         and frame / 64 < bytes.size / 8
         and has_bit(bytes.load_le64(frame / 64 * 8), frame % 64))
   }
 }
 
-// The offset that follows the header, the bitmap and this many pages.
+// The offset that follows the header, the bitmaps and this many pages.
 pub spec fn offset_after(layout: Layout, page_count: Int) -> Int {
-  20 + bitmap_bytes(layout.frame_count) + 4 + 4100 * page_count
+  start = if layout.off_limits is none {
+    bitmap_offset(layout.frame_count, 1)
+  } else {
+    bitmap_offset(layout.frame_count, 3)
+  }
+
+  start + 4100 * page_count
 }
 
-// True if the file starts with a header, a bitmap and this many pages, all with right checksums.
+// True if the file starts with a header, bitmaps and this many pages, all with right checksums.
 pub spec fn starts_image(file: [u8], layout: Layout, page_count: Int) -> Bool {
-  has_header(file, layout.frame_count)
-    and has_bitmap(file, layout.frame_count, layout.saved)
+  has_header(file, layout.frame_count, layout.off_limits is not none)
+    and has_bitmaps(file, layout)
     and every index in 0..page_count { has_section(file, offset_after(layout, index), 4096) }
 }
 
 // True if the file is an undamaged image with this layout, a page for each saved frame and no more.
 pub spec fn is_image(file: [u8], layout: Layout) -> Bool {
   page_count = count_below(layout.saved, layout.frame_count)
-  is_below(layout.saved, layout.frame_count)
+  layout.is_sound()
     and starts_image(file, layout, page_count)
     and file.size == offset_after(layout, page_count)
 }

@@ -1,7 +1,10 @@
+import bitset { BitSet }
 import server/scenarios {
   CommandResult, check_all_or_nothing, read_file_bytes, run_command, write_file,
 }
 import sim
+import ./layout { Layout }
+import ./off_limits { OffLimits }
 import ./samples { Role }
 
 const sample_map = "0-3 used\n4-9 reloadable\n10-11 used\n12-15 free\n"
@@ -313,5 +316,18 @@ test "every taken home is listed, however many there are" with scenarios {
     expect run_command("save map ram -o image").exit_code == 0
     expect run_command("plan image --loader 0 --reserved 1-799")
       == taken_homes(List.filled_by(400, at => "{2 * at + 1}").join(","))
+  })
+}
+
+// `save` never writes one, but another program might.
+test "an image whose two extra bitmaps are empty is restored" with scenarios {
+  layout = Layout { frame_count: 8, saved: BitSet.of([0]), off_limits: OffLimits {} }
+  var bytes = List<u8>()
+  _ = image.write(layout, _ => [7; 4096], piece => bytes.extend(piece))
+  expect bytes.starts_with("HIBSHUF2")
+  scenarios.run(main, autostart: false, () => {
+    write_file("image", bytes)
+    expect run_command("restore image --loader 0 -o woken").exit_code == 0
+    expect bytes_of("woken")[..4096].all(byte => byte == 7)
   })
 }

@@ -24,3 +24,11 @@ pub fn OffLimits.among(self, frames: BitSet) -> BitSet {
   found.retain_all(frames)
   found
 }
+
+// Reserves more frames. A hole stays a hole.
+pub fn OffLimits.with_reserved(self, more: BitSet) -> OffLimits {
+  var reserved = copy more
+  reserved.remove_all(@holes)
+  reserved.add_all(@reserved)
+  OffLimits { reserved, holes: @holes }
+}

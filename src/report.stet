@@ -15,7 +15,7 @@ pub fn of_map(map: MemoryMap) -> Text {
 }
 
 pub fn of_image(map: MemoryMap, page_count: PageCount) -> Text {
-  file_size = image.size(map.frame_count, page_count).with_commas()
+  file_size = image.size(map.frame_count, false, page_count).with_commas()
   bitmap_size = image.bitmap_size(map.frame_count).with_commas()
   of_map(map)
     + row("Left out", map.frame_count - page_count)

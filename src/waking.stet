@@ -12,25 +12,28 @@ pub fn Waking.new(loader: RangeList, reserved: RangeList?) -> Waking {
   Waking { loader: loader.ranges, reserved: reserved?.ranges else [] }
 }
 
-// True if the laptop has the image's saved frames, and just these ranges as its loader's and as
-// reserved.
+// True if the laptop has the image's saved frames and holes, just these ranges as its loader's,
+// and as reserved, the image's frames and all of these that aren't holes.
 pub spec fn Waking.gives(self, laptop: Laptop, layout: Layout) -> Bool {
   laptop.frame_count == layout.frame_count
     and identical(laptop.saved, layout.saved)
     and every frame: Int {
       laptop.loader.has(frame) == covers(@loader, frame)
-        and laptop.off_limits.reserved.has(frame) == covers(@reserved, frame)
+        and laptop.off_limits.reserved.has(frame)
+          == (layout.is_reserved(frame) or (covers(@reserved, frame) and not layout.is_hole(frame)))
+        and laptop.off_limits.holes.has(frame) == layout.is_hole(frame)
     }
 }
 
 pub spec fn Waking.is_misplaced(self, layout: Layout) -> Bool {
   goes_outside(@loader, layout)
     or goes_outside(@reserved, layout)
-    or any frame: Int { @is_loader_off_limits(frame) }
+    or any frame: Int { @is_loader_off_limits(layout, frame) }
 }
 
-spec fn Waking.is_loader_off_limits(self, frame: Int) -> Bool {
-  covers(@loader, frame) and covers(@reserved, frame)
+spec fn Waking.is_loader_off_limits(self, layout: Layout, frame: Int) -> Bool {
+  covers(@loader, frame)
+    and (layout.is_hole(frame) or layout.is_reserved(frame) or covers(@reserved, frame))
 }
 
 pub spec fn Waking.takes_a_home(self, layout: Layout) -> Bool {
@@ -49,6 +52,7 @@ pub type Misplaced =
   | loader_outside(last_frame: Int)
   | reserved_outside(last_frame: Int)
   | loader_in_reserved(frame: Int)
+  | loader_in_hole(frame: Int)
 
 pub Misplaced is Shown {
   fn text(self) -> LogLine {
@@ -56,6 +60,7 @@ pub Misplaced is Shown {
       :loader_outside(last) => "--loader goes past the laptop's last frame, which is {last}"
       :reserved_outside(last) => "--reserved goes past the laptop's last frame, which is {last}"
       :loader_in_reserved(frame) => "the loader can't be in frame {frame}, which is reserved"
+      :loader_in_hole(frame) => "the loader can't be in frame {frame}, which is a hole"
     }
   }
 }
@@ -70,8 +75,9 @@ pub fn Waking.laptop(self, layout: Layout) -> Laptop {
   if @reserved.any(range => range.last > last) { fail Misplaced.reserved_outside(last) }
 
   loader = bitmap_of(@loader)
-  off_limits = OffLimits { reserved: bitmap_of(@reserved) }
+  off_limits = (layout.off_limits else OffLimits {}).with_reserved(bitmap_of(@reserved))
   if off_limits.among(loader).first_from(0) is some(frame) {
+    if off_limits.holes.has(frame) { fail Misplaced.loader_in_hole(frame) }
     fail Misplaced.loader_in_reserved(frame)
   }
 

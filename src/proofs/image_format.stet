@@ -6,9 +6,14 @@ pub proof fn growing_keeps_image(file: [u8], longer: [u8], layout: Layout, page_
   claim starts_image(longer, layout, page_count)
 }
 
-pub proof fn growing_keeps_header(file: [u8], longer: [u8], frame_count: FrameCount) {
-  require file.is_prefix_of(longer), has_header(file, frame_count)
-  claim has_header(longer, frame_count)
+pub proof fn growing_keeps_header(
+  file: [u8],
+  longer: [u8],
+  frame_count: FrameCount,
+  has_off_limits: Bool,
+) {
+  require file.is_prefix_of(longer), has_header(file, frame_count, has_off_limits)
+  claim has_header(longer, frame_count, has_off_limits)
 }
 
 // A header and a bitmap can only be read in one way, so an undamaged file goes on as they say.
@@ -41,10 +46,14 @@ pub proof fn changed_byte_is_damage(file: [u8], layout: Layout, at: Size, byte: 
   changed = file.with_item_at(at, byte)
   change_spoils_its_section(file, at, byte, 0, 16)
   if at < 20 { return }
-  prove has_header(changed, layout.frame_count)
+  prove has_header(changed, layout.frame_count, layout.off_limits is not none)
 
-  change_spoils_its_section(file, at, byte, 20, bitmap_bytes(layout.frame_count))
-  if at < offset_after(layout, 0) { return }
+  if at < offset_after(layout, 0) {
+    (second, third) = (bitmap_offset(layout.frame_count, 1), bitmap_offset(layout.frame_count, 2))
+    start = if at < second { 20 } else if at < third { second } else { third }
+    change_spoils_its_section(file, at, byte, start, bitmap_bytes(layout.frame_count))
+    return
+  }
 
   index = (at - offset_after(layout, 0)) / 4100
   change_spoils_its_section(file, at, byte, offset_after(layout, index), 4096)
