@@ -12,7 +12,7 @@ import ./memory_map { MemoryMap }
 import ./plan { Plan }
 import ./restore
 
-// True if the file is an image of just the map's used frames, with the pages that a dump has there.
+// True if the file is an image with the map's layout, and a dump's page for each used frame.
 pub spec fn is_image_of(file: [u8], map: MemoryMap, ram: [u8]) -> Bool {
   layout = map.layout()
   is_image(file, layout) and every frame: Frame {

@@ -211,12 +211,15 @@ test "any small laptop comes back or is refused, as a plain count says" (
   scattered: Roles,
   extra: u8,
 ) with scenarios {
-  // A map can't list a reserved frame or a hole yet.
-  listed = scattered.map(role => if role is :reserved | :hole { Role.safe } else { role })
-  roles = listed + List.filled(extra % 16, Role.safe) + [Role.loader]
+  roles = scattered + List.filled(extra % 16, Role.safe) + [Role.loader]
   var map = "", loader = List<Text>()
   for frame, role in roles {
-    kind = if role.is_saved { "used" } else if frame % 2 == 0 { "free" } else { "reloadable" }
+    kind = match role {
+      :home | :blocked => "used"
+      :safe | :loader => if frame % 2 == 0 { "free" } else { "reloadable" }
+      :reserved | :hole => role.name
+    }
+
     map.add("{frame} {kind}\n")
     if role.is_loader { loader.insert(0, "{frame}") }
   }
@@ -239,7 +242,8 @@ test "any small laptop comes back or is refused, as a plain count says" (
       match role {
         :home | :blocked => expect page == ram[frame * 4096..][..4096]
         :loader => expect page.all(byte => byte == 0xcc)
-        :reserved | :hole => panic("the map has neither")
+        :reserved => expect page.all(byte => byte == 0xee)
+        :hole => expect page.all(byte => byte == 0xff)
         :safe =>
           expect (page != zero_page) == (roles[..frame].count(lower => lower is :safe) < needed)
       }
@@ -329,5 +333,29 @@ test "an image whose two extra bitmaps are empty is restored" with scenarios {
     write_file("image", bytes)
     expect run_command("restore image --loader 0 -o woken").exit_code == 0
     expect bytes_of("woken")[..4096].all(byte => byte == 7)
+  })
+}
+
+test "reserved frames and holes are filled as free ones are, and each has its own row"
+    with scenarios {
+  with_image(() => {
+    write_file("reserved", "0-15 reserved")
+    write_file("holes", "0 free\n1-15 hole")
+    expect run_command("fill reserved -o first").stdout.lines()[4..]
+      == ["  reserved                         16 pages      64 KiB"]
+    expect run_command("fill holes -o second").stdout.lines()[4..]
+      == ["Holes                              15 pages      60 KiB"]
+    expect bytes_of("first") == bytes_of("ram") and bytes_of("second") == bytes_of("ram")
+  })
+}
+
+test "a map of nothing but holes is refused" with scenarios {
+  with_image(() => {
+    write_file("map", "0-3 hole\n4-15 hole")
+    for arguments in ["fill map -o new", "save map ram -o new"] {
+      expect run_command(arguments) == bad_input("the map lists nothing but holes")
+    }
+
+    expect read_file_bytes("new") is none
   })
 }

@@ -5,12 +5,15 @@
 import bitset { BitSet }
 import ./layout { Layout }
 import ./memory { FrameCount, PageCount }
+import ./off_limits { OffLimits }
 import ./ranges { FrameRange, bitmap_of, parse_range }
 
 pub table Kind | is_saved: Bool {
   used         | true
   reloadable   | false  // A clean copy of something on disk, which can be read again.
   free         | false
+  reserved     | false  // The firmware's.
+  hole         | false  // No memory at all.
 }
 
 pub data Region { frames: FrameRange, kind: Kind }
@@ -33,8 +36,13 @@ pub spec fn MemoryMap.lists(self, frame: Int, kind: Kind) -> Bool {
   any region in @regions { region.kind == kind and region.frames.has(frame) }
 }
 
+spec fn MemoryMap.is_off_limits(self, frame: Int) -> Bool {
+  @lists(frame, :reserved) or @lists(frame, :hole)
+}
+
 pub type BadMap =
   | empty
+  | only_holes
   | malformed(line: Int)
   | unknown_kind(line: Int)
   | out_of_order(line: Int, expected: Int)
@@ -43,9 +51,11 @@ pub BadMap is Shown {
   fn text(self) -> LogLine {
     match self {
       :empty => "the map lists no frames"
+      :only_holes => "the map lists nothing but holes"
       :malformed(line) =>
         "map line {line}: expected a range of frames below 2^35 and a kind, as in 0-255 used"
-      :unknown_kind(line) => "map line {line}: the kind must be used, reloadable or free"
+      :unknown_kind(line) =>
+        "map line {line}: the kind must be used, reloadable, free, reserved or hole"
       :out_of_order(line, expected) => "map line {line}: the range must start at frame {expected}"
     }
   }
@@ -74,6 +84,10 @@ pub fn parse(text: Str) -> MemoryMap {
     }
   }
 
+  claim if succeeds {
+    any region in result.regions { region.kind != :hole }
+  }
+
   claim never panics
 
   var regions = List<Region>(), next_frame = 0
@@ -91,6 +105,7 @@ pub fn parse(text: Str) -> MemoryMap {
   }
 
   if regions.is_empty() { fail BadMap.empty }
+  if regions.all(region => region.kind is :hole) { fail BadMap.only_holes }
   MemoryMap { frame_count: next_frame, regions }
 }
 
@@ -126,12 +141,40 @@ spec fn MemoryMap.count_below(self, kind: Kind, end: Int) -> Int {
 pub fn MemoryMap.saved(self) -> BitSet {
   claim every frame: Int { result.has(frame) == @lists(frame, :used) }
 
-  // A frame is left out exactly when the laptop can do without it.
+  // A frame is left out exactly when the laptop can do without it, or it's off limits.
   claim every frame in 0..@frame_count {
-    result.has(frame) != (@lists(frame, :free) or @lists(frame, :reloadable))
+    result.has(frame)
+      != (@lists(frame, :free) or @lists(frame, :reloadable) or @is_off_limits(frame))
   }
 
   bitmap_of(@regions.filter(region => region.kind.is_saved).map(region => region.frames))
 }
 
-pub fn MemoryMap.layout(self) -> Layout { Layout { frame_count: @frame_count, saved: @saved() } }
+pub fn MemoryMap.has_off_limits(self) -> Bool {
+  @regions.any(region => region.kind is :reserved | :hole)
+}
+
+pub fn MemoryMap.layout(self) -> Layout {
+  claim result.frame_count == @frame_count and result.is_sound()
+  claim every frame: Int {
+    result.saved.has(frame) == @lists(frame, :used)
+      and result.is_reserved(frame) == @lists(frame, :reserved)
+      and result.is_hole(frame) == @lists(frame, :hole)
+  }
+
+  // A map that has neither kind gives an image with one bitmap.
+  claim (result.off_limits is none) == every frame: Int { not @is_off_limits(frame) }
+
+  var layout = Layout { frame_count: @frame_count, saved: @saved() }
+  if @has_off_limits() {
+    layout.off_limits = OffLimits { reserved: @frames_of(:reserved), holes: @frames_of(:hole) }
+  }
+
+  layout
+}
+
+fn MemoryMap.frames_of(self, kind: Kind) -> BitSet {
+  claim every frame: Int { result.has(frame) == @lists(frame, kind) }
+
+  bitmap_of(@regions.filter(region => region.kind == kind).map(region => region.frames))
+}

@@ -11,10 +11,23 @@ test "matches a list of each frame's kind" (first: Kind, runs: List<(Kind, u8)>)
     kinds.grow_by(Int(extra) + 1, kind)
   }
 
+  if kinds.all(kind => kind is :hole) {
+    expect parse(text) fails :only_holes
+    return
+  }
+
   map = parse(text)
   saved = map.saved()
   expect map.frame_count == kinds.size and saved.count() == kinds.count(kind => kind is :used)
   for frame, kind in kinds { expect saved.has(frame) == (kind is :used) }
+
+  off_limits = map.layout().off_limits
+  expect (off_limits is not none) == (kinds.has(:reserved) or kinds.has(:hole))
+  listed = off_limits else return
+  for frame, kind in kinds {
+    expect listed.reserved.has(frame) == (kind is :reserved)
+    expect listed.holes.has(frame) == (kind is :hole)
+  }
 }
 
 test "a mistake is reported with its line" {

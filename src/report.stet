@@ -8,19 +8,23 @@ import ./plan { Laptop }
 import ./ranges { FrameRange, RangeList, ranges_of }
 
 pub fn of_map(map: MemoryMap) -> Text {
-  row("Memory", map.frame_count)
+  row("Memory", map.frame_count - map.count(:hole))
     + row("  used", map.count(:used))
     + row("  reloadable", map.count(:reloadable))
     + row("  free", map.count(:free))
+    + row_unless_zero("  reserved", map.count(:reserved))
+    + row_unless_zero("Holes", map.count(:hole))
 }
 
 pub fn of_image(map: MemoryMap, page_count: PageCount) -> Text {
-  file_size = image.size(map.frame_count, false, page_count).with_commas()
-  bitmap_size = image.bitmap_size(map.frame_count).with_commas()
+  file_size = image.size(map.frame_count, map.has_off_limits(), page_count).with_commas()
+  bitmap_count = image.bitmap_count(map.has_off_limits())
+  bitmaps_size = (bitmap_count * image.bitmap_size(map.frame_count)).with_commas()
+  noun = if bitmap_count == 1 { "bitmap" } else { "bitmaps" }
   of_map(map)
-    + row("Left out", map.frame_count - page_count)
+    + row("Left out", map.count(:reloadable) + map.count(:free) + map.count(:reserved))
     + row("Saved", page_count)
-    + "The image takes {file_size} bytes, of which {bitmap_size} are its bitmap.\n"
+    + "The image takes {file_size} bytes, of which {bitmaps_size} are its {noun}.\n"
 }
 
 // True if the text has each of the laptop's counts of pages. The claims on `Plan` and `Plan.new`
