@@ -10,13 +10,15 @@ import ./samples { Role }
 const sample_map = "0-3 used\n4-9 reloadable\n10-11 used\n12-15 free\n"
 
 // Runs a test on a machine that has a map, its laptop's dump and an image of that.
-fn with_image(scene: fn()) {
-  scenarios.run(main, autostart: false, files: [("map", sample_map)], () => {
+fn with_image_of(map: Str, scene: fn()) {
+  scenarios.run(main, autostart: false, files: [("map", map)], () => {
     expect run_command("fill map -o ram").exit_code == 0
     expect run_command("save map ram -o image").exit_code == 0
     scene()
   })
 }
+
+fn with_image(scene: fn()) { with_image_of(sample_map, scene) }
 
 fn bytes_of(name: Str) -> List<u8> { read_file_bytes(name) else panic("the file should exist") }
 
@@ -357,5 +359,175 @@ test "a map of nothing but holes is refused" with scenarios {
     }
 
     expect read_file_bytes("new") is none
+  })
+}
+
+const firmware_map = """
+  0 reserved
+  1-8 used
+  9-10 free
+  11-14 hole
+  15-16 reloadable
+  17-19 reserved
+  20-27 used
+  28-35 free
+  36-39 hole
+  40-45 used
+  46-47 reserved
+
+  """
+
+test "filling and saving count reserved frames as memory, but not holes" with scenarios {
+  with_image_of(firmware_map, () => {
+    filled = """
+      Memory                             40 pages     160 KiB
+        used                             22 pages      88 KiB
+        reloadable                        2 pages       8 KiB
+        free                             10 pages      40 KiB
+        reserved                          6 pages      24 KiB
+      Holes                               8 pages      32 KiB
+
+      """
+    saved = """
+      Left out                           18 pages      72 KiB
+      Saved                              22 pages      88 KiB
+      The image takes 90,256 bytes, of which 24 are its bitmaps.
+
+      """
+
+    expect run_command("fill map -o ram") == CommandResult { stdout: filled }
+    expect run_command("save map ram -o image") == CommandResult { stdout: filled + saved }
+    expect bytes_of("image").size == 90_256
+  })
+}
+
+test "a plan keeps clear of the image's reserved frames and holes" with scenarios {
+  with_image_of(firmware_map, () => {
+    expect run_command("plan image --loader 5-8,28 -v") == CommandResult {
+      stdout: """
+        Memory                             40 pages     160 KiB
+          reserved                          6 pages      24 KiB
+        Holes                               8 pages      32 KiB
+        Loader                              5 pages      20 KiB
+        Saved                              22 pages      88 KiB
+          straight home                    18 pages      72 KiB
+          extra copies                      4 pages      16 KiB
+        Spare memory needed                 9 pages      36 KiB
+          waiting pages                     4 pages      16 KiB
+          copy list                         1 page        4 KiB
+          page tables                       3 pages      12 KiB
+          copy code                         1 page        4 KiB
+        Spare memory available             11 pages      44 KiB
+        Each bitmap takes 8 bytes.
+        Copy code:   9
+        Page tables: 10,15-16
+        Copy list:   29
+        Final copy, from waiting frames to homes:
+          30-33 -> 5-8
+
+        """,
+    }
+  })
+}
+
+test "a frame that's reserved twice counts once, and a hole stays a hole" with scenarios {
+  with_image_of(firmware_map, () => {
+    restored = run_command("restore image --loader 5-8,28 --reserved 0x1e,10-12,19 -v -o woken")
+    expect restored == CommandResult {
+      stdout: """
+        Memory                             40 pages     160 KiB
+          reserved                          8 pages      32 KiB
+        Holes                               8 pages      32 KiB
+        Loader                              5 pages      20 KiB
+        Saved                              22 pages      88 KiB
+          straight home                    18 pages      72 KiB
+          extra copies                      4 pages      16 KiB
+        Spare memory needed                 9 pages      36 KiB
+          waiting pages                     4 pages      16 KiB
+          copy list                         1 page        4 KiB
+          page tables                       3 pages      12 KiB
+          copy code                         1 page        4 KiB
+        Spare memory available              9 pages      36 KiB
+        Each bitmap takes 8 bytes.
+        Copy code:   9
+        Page tables: 15-16,29
+        Copy list:   31
+        Final copy, from waiting frames to homes:
+          32-35 -> 5-8
+        Restored. Every saved page is in its original frame, and the checksum matches.
+
+        """,
+    }
+
+    (woken, ram) = (bytes_of("woken"), bytes_of("ram"))
+    expect woken.size == 48 * 4096
+    for frame in 0..48 {
+      page = woken[frame * 4096..][..4096]
+      expect page.all(byte => byte == 0xee) == (frame is 0 | 10 | 17..=19 | 30 | 46..=47)
+      expect page.all(byte => byte == 0xff) == (frame is 11..=14 | 36..=39)
+      expect (page == ram[frame * 4096..][..4096]) == (frame is 1..=8 | 20..=27 | 40..=45)
+    }
+  })
+}
+
+test "one more reserved frame leaves too little room" with scenarios {
+  with_image_of(firmware_map, () => {
+    expect run_command("restore image --loader 5-8,28 --reserved 9-12,30") == CommandResult {
+      exit_code: 1,
+      stdout: """
+        Memory                             40 pages     160 KiB
+          reserved                          9 pages      36 KiB
+        Holes                               8 pages      32 KiB
+        Loader                              5 pages      20 KiB
+        Saved                              22 pages      88 KiB
+          straight home                    18 pages      72 KiB
+          extra copies                      4 pages      16 KiB
+        Spare memory needed                 9 pages      36 KiB
+          waiting pages                     4 pages      16 KiB
+          copy list                         1 page        4 KiB
+          page tables                       3 pages      12 KiB
+          copy code                         1 page        4 KiB
+        Spare memory available              8 pages      32 KiB
+        Each bitmap takes 8 bytes.
+
+        """,
+      stderr: "shuffle: the image can't fit: it needs 9 spare frames, and the laptop has 8\n",
+    }
+  })
+}
+
+test "the first refusal that applies is given, with no report and no dump" with scenarios {
+  past_the_end = "goes past the laptop's last frame, which is 47"
+  (options, refusal) = each(
+    ("--loader 0-48 --reserved 0-48", bad_input("--loader {past_the_end}")),
+    ("--loader 0-47 --reserved 0-48", bad_input("--reserved {past_the_end}")),
+    ("--loader 5 --reserved 0x7ffffffff", bad_input("--reserved {past_the_end}")),
+    ("--loader 44-47,34-37", bad_input("the loader can't be in frame 36, which is a hole")),
+    ("--loader 36,18", bad_input("the loader can't be in frame 18, which is reserved")),
+    ("--loader 12 --reserved 12", bad_input("the loader can't be in frame 12, which is a hole")),
+    (
+      "--loader 28-31 --reserved 1,29",
+      bad_input("the loader can't be in frame 29, which is reserved"),
+    ),
+    (
+      "--loader 28-36 --reserved 35",
+      bad_input("the loader can't be in frame 35, which is reserved"),
+    ),
+    ("--loader 5-8 --reserved 41,26-40", taken_homes("26-27,40-41")),
+    ("--loader 5-8 --reserved 9-47", taken_homes("20-27,40-45")),
+  )
+  command = each("plan image", "restore image -o woken")
+  with_image_of(firmware_map, () => {
+    expect run_command("{command} {options}") == refusal
+
+    var damaged = bytes_of("image")
+    damaged[44] ^= 1  // This is in the bitmap of holes.
+    write_file("image", damaged)
+    expect run_command("{command} {options}") == CommandResult {
+      exit_code: 3,
+      stderr: "shuffle: can't use the image: its bitmap is damaged\n",
+    }
+
+    expect read_file_bytes("woken") is none
   })
 }
