@@ -74,6 +74,11 @@ pub fn resume(edit source: Image, plan: Plan) -> Memory {
 
   // No saved page is left unread, so the whole file has been checked.
   prove every fetch(frame, _) returned _ { frame < source.next_frame }
+  prove identical(source.layout, opened.layout)
+  prove every frame: Frame {
+    if laptop.saved.has(frame) { frame < source.next_frame }
+  }
+
   proof bitmaps.count_grows(
     laptop.saved,
     min(source.next_frame, laptop.frame_count),
@@ -81,6 +86,10 @@ pub fn resume(edit source: Image, plan: Plan) -> Memory {
   )
   prove every file: List<u8> {
     if io.holds(opened.name(), file) and opened.has_checked(file) { source.has_checked(file) }
+  }
+
+  prove every file: List<u8> {
+    if source.has_checked(file) { is_image(file, opened.layout) }
   }
 
   prove every file: List<u8> {

@@ -5,8 +5,8 @@ import io
 import system
 import ./bitmaps { count_below, count_grows, is_below }
 import ./image_format {
-  checksum_before, has_header, has_page, has_section, is_bitmap_of, is_image, is_undamaged,
-  offset_after, starts_image,
+  checksum_before, has_bitmap, has_header, has_page, has_section, is_bitmap_of, is_image,
+  is_undamaged, offset_after, starts_image,
 }
 import ./layout { Layout }
 import ./memory { Frame, FrameCount, Page, PageCount, fetch, page_size, zero_page }
@@ -222,7 +222,7 @@ fn decode_bitmap(bitmap: [u8]) -> BitSet {
 pub fn Image.page(edit self, frame: Frame) -> Page {
   require @layout.saved.first_from(@next_frame) == frame
   claim if succeeds { @next_frame == frame + 1 }
-  claim @name() == (old self).name()
+  claim @name() == (old self).name() and identical(@layout, old @layout)
   claim every file: List<u8> {
     if succeeds and io.holds(@name(), file) and (old self).has_checked(file) {
       @has_checked(file) and has_page(file, @layout, frame, result)
@@ -257,6 +257,24 @@ spec fn SectionReader.follows(self, file: [u8]) -> Bool {
 
 fn SectionReader.read_layout(edit self, file_size: Int) -> Layout {
   proved require @input.position() == 0 and @checksum == 0
+  claim @input.name == old @input.name
+  claim if succeeds {
+    result.is_sound() and @input.position() == offset_after(result, 0)
+  }
+
+  claim every file: List<u8> {
+    if succeeds and io.holds(@input.name, file) { starts_image(file, result, 0) and @follows(file) }
+  }
+
+  claim every file: List<u8> {
+    every layout: Layout {
+      if io.holds(@input.name, file) and file.size == file_size and is_image(file, layout) {
+        never fails Damage
+      }
+    }
+  }
+
+  claim never panics
 
   header = @read_header()
   frame_count = header.frame_count
@@ -310,6 +328,34 @@ fn SectionReader.read_header(edit self) -> Header {
 }
 
 fn SectionReader.read_bitmap(edit self, frame_count: FrameCount) -> BitSet {
+  spec start = (old @input).position()
+  claim @input.name == old @input.name
+  claim if succeeds { is_below(result, frame_count) }
+  claim if succeeds {
+    @input.position() == start + bitmap_size(frame_count) + checksum_size
+  }
+
+  claim every file: List<u8> {
+    if succeeds and io.holds(@input.name, file) and (old self).follows(file) {
+      has_bitmap(file, start, frame_count, result) and @follows(file)
+    }
+  }
+
+  // A good bitmap isn't called damaged, and gives just its own frames.
+  claim every file: List<u8> {
+    every written: BitSet {
+      if io.holds(@input.name, file)
+          and (old self).follows(file)
+          and has_bitmap(file, start, frame_count, written)
+          and is_below(written, frame_count) {
+        not fails Damage
+          and if succeeds {
+            every frame: Int { result.has(frame) == written.has(frame) }
+          }
+      }
+    }
+  }
+
   var bitmap = List.filled(bitmap_size(frame_count), u8(0))
   @read(edit bitmap, :bad_bitmap)
   frames = decode_bitmap(bitmap)

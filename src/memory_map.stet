@@ -36,10 +36,6 @@ pub spec fn MemoryMap.lists(self, frame: Int, kind: Kind) -> Bool {
   any region in @regions { region.kind == kind and region.frames.has(frame) }
 }
 
-spec fn MemoryMap.is_off_limits(self, frame: Int) -> Bool {
-  @lists(frame, :reserved) or @lists(frame, :hole)
-}
-
 pub type BadMap =
   | empty
   | only_holes
@@ -144,7 +140,10 @@ pub fn MemoryMap.saved(self) -> BitSet {
   // A frame is left out exactly when the laptop can do without it, or it's off limits.
   claim every frame in 0..@frame_count {
     result.has(frame)
-      != (@lists(frame, :free) or @lists(frame, :reloadable) or @is_off_limits(frame))
+      != (@lists(frame, :free)
+        or @lists(frame, :reloadable)
+        or @lists(frame, :reserved)
+        or @lists(frame, :hole))
   }
 
   bitmap_of(@regions.filter(region => region.kind.is_saved).map(region => region.frames))
@@ -163,7 +162,8 @@ pub fn MemoryMap.layout(self) -> Layout {
   }
 
   // A map that has neither kind gives an image with one bitmap.
-  claim (result.off_limits is none) == every frame: Int { not @is_off_limits(frame) }
+  claim (result.off_limits is none)
+    == every region in @regions { region.kind != :reserved and region.kind != :hole }
 
   var layout = Layout { frame_count: @frame_count, saved: @saved() }
   if @has_off_limits() {
