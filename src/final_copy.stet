@@ -165,6 +165,7 @@ pub fn run(edit memory: Memory, registers: Registers, planned: ProofOnly<FinalCo
     not planned.runs_from(target) and every move in planned.moves { target != move.waiting }
   }
 
+  claim before Memory.copy_page(_, _, target) { planned.is_home(target) }
   claim if succeeds { Memory.copy_page.calls.size == planned.moves.size }
   claim Memory.write never called
   claim never panics

@@ -50,6 +50,7 @@ pub fn resume(edit source: Image, plan: Plan) -> Memory {
   proved require source.next_frame == 0 and source.layout.frame_count == laptop.frame_count
   proved require identical(source.layout.saved, laptop.saved)
   claim if succeeds { result.frame_count() == laptop.frame_count }
+  claim if succeeds { result.shows(laptop.off_limits) }
   claim every file: List<u8> {
     if succeeds and io.holds(opened.name(), file) and opened.has_checked(file) {
       is_restored(result, file, opened.layout)

@@ -4,7 +4,7 @@ import random
 import ./dump
 import ./hibernation { has_used_pages, hibernate, is_image_of, resume }
 import ./image { Image }
-import ./image_format { is_undamaged }
+import ./image_format { is_image, is_undamaged }
 import ./memory { Memory, Page, words_per_page, zero_page }
 import ./memory_map { MemoryMap }
 import ./plan { Plan }
@@ -198,6 +198,16 @@ fn wake_from(image_path: Path, waking: Waking, verbose: Bool) -> Memory {
     }
   }
 
+  // The frames that are kept clear are the map's reserved frames and holes, and those
+  // of --reserved.
+  claim every file: List<u8> {
+    every map: MemoryMap {
+      if succeeds and io.holds(image_path.display(), file) and is_image(file, map.layout()) {
+        waking.is_shown_in(result, map.layout())
+      }
+    }
+  }
+
   // An image is refused if it's damaged, and isn't called damaged otherwise.
   claim every file: List<u8> {
     if io.holds(image_path.display(), file) {
@@ -205,7 +215,9 @@ fn wake_from(image_path: Path, waking: Waking, verbose: Bool) -> Memory {
     }
   }
 
-  // Lack of room is found before restoration starts, and any refusal comes before the final copy.
+  // Taken homes and lack of room are found before restoration starts, and any refusal comes before
+  // the final copy.
+  claim if fails Misplaced(_) or fails TakenHomes(_) { resume never called }
   claim if fails plan.NoRoom(refusal) { Plan.new failed refusal and resume never called }
   claim if fails { restoration.hand_over never called }
 

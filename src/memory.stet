@@ -27,8 +27,8 @@ pub spec fn are_distinct(frames: [Frame]) -> Bool {
 pub type Memory { frames: List<Box<Page>?>, off_limits: OffLimits }
   where 1 <= frames.size <= max_frames
 
-pub fn Memory.new(frame_count: FrameCount, take off_limits: OffLimits = OffLimits {}) -> Memory {
-  claim result.frame_count() == frame_count
+pub fn Memory.new(frame_count: FrameCount, off_limits: OffLimits = OffLimits {}) -> Memory {
+  claim result.frame_count() == frame_count and result.shows(off_limits)
 
   Memory { frames: List.filled(frame_count, none), off_limits }
 }
@@ -43,6 +43,19 @@ pub spec fn Memory.at(self, frame: Int) -> Page {
   } else {
     @unwritten_page(frame)
   }
+}
+
+// True if every byte of a reserved frame is 0xee, and every byte of a hole is 0xff.
+pub spec fn Memory.shows(self, off_limits: OffLimits) -> Bool {
+  every frame: Frame {
+    (if off_limits.reserved.has(frame) { is_filled(@at(frame), 0xee) })
+      and if off_limits.holes.has(frame) { is_filled(@at(frame), 0xff) }
+  }
+}
+
+pub spec fn is_filled(page: Page, byte: u8) -> Bool {
+  opaque
+  page == [byte; page_size]
 }
 
 // True if this is `before` with a page put in one frame.

@@ -9,10 +9,17 @@ const loader_page: Page = [0xcc; page_size]
 // Returns memory as it is on waking, with the loader in its frames.
 pub fn wake(laptop: Laptop) -> Memory {
   claim result.frame_count() == laptop.frame_count
+  claim result.shows(laptop.off_limits)
+  claim before Memory.write(_, frame, _) { not laptop.off_limits.has(frame) }
   claim never panics
 
   var memory = Memory(laptop.frame_count, laptop.off_limits)
-  for frame in laptop.loader.iter() { memory.write(frame, loader_page) }
+  for frame in laptop.loader.iter() {
+    invariant memory.shows(laptop.off_limits)
+
+    memory.write(frame, loader_page)
+  }
+
   memory
 }
 
@@ -38,6 +45,11 @@ pub fn restore<E>(edit memory: Memory, plan: Plan, read_page: fn(Frame) -> Page 
   claim before final_copy.run(handed, _, _) { is_loader_intact(plan.laptop, old memory, handed) }
   claim never uses Memory.copy_page except [final_copy.run]
 
+  // Nothing writes to a reserved frame or a hole, in loading or in the final copy.
+  claim before Memory.write(_, frame, _) { not plan.laptop.off_limits.has(frame) }
+  claim before Memory.copy_page(_, _, target) { not plan.laptop.off_limits.has(target) }
+  claim keeps_clear(plan.laptop, old memory, memory)
+
   // If a page can't be read, the loader is still there to say so.
   claim if fails { is_loader_intact(plan.laptop, old memory, memory) }
   claim if fails { hand_over never called }
@@ -59,11 +71,19 @@ pub spec fn is_loader_intact(laptop: Laptop, before: Memory, memory: Memory) -> 
   }
 }
 
+spec fn keeps_clear(laptop: Laptop, before: Memory, memory: Memory) -> Bool {
+  every frame: Frame {
+    if laptop.off_limits.has(frame) { memory.at(frame) == before.at(frame) }
+  }
+}
+
 // The loader is still running here, so it can give up if a page can't be read.
 fn load<E>(edit memory: Memory, plan: Plan, read_page: fn(Frame) -> Page fails E) {
   claim memory.frame_count() == (old memory).frame_count()
   claim is_loader_intact(plan.laptop, old memory, memory)
+  claim keeps_clear(plan.laptop, old memory, memory)
   claim before Memory.write(_, frame, _) { not plan.laptop.loader.has(frame) }
+  claim before Memory.write(_, frame, _) { not plan.laptop.off_limits.has(frame) }
   claim if succeeds {
     every home: Frame {
       if plan.laptop.saved.has(home) { fetch(home, _) returned _ }
@@ -99,6 +119,9 @@ fn hand_over(edit memory: Memory, plan: Plan) {
 
   claim before final_copy.run(handed, _, _) { is_loader_intact(plan.laptop, old memory, handed) }
   claim before Memory.write(_, frame, _) { not plan.laptop.loader.has(frame) }
+  claim before Memory.write(_, frame, _) { not plan.laptop.off_limits.has(frame) }
+  claim before Memory.copy_page(_, _, target) { not plan.laptop.off_limits.has(target) }
+  claim keeps_clear(plan.laptop, old memory, memory)
   claim never panics
 
   planned = plan.final_copy else return

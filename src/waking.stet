@@ -1,6 +1,6 @@
 // Checks what the loader and the firmware occupy on waking against an image, before it's planned.
 import ./layout { Layout }
-import ./memory { Frame }
+import ./memory { Frame, Memory, is_filled }
 import ./off_limits { OffLimits }
 import ./plan { Laptop }
 import ./ranges { FrameRange, RangeList, bitmap_of }
@@ -23,6 +23,17 @@ pub spec fn Waking.gives(self, laptop: Laptop, layout: Layout) -> Bool {
           == (layout.is_reserved(frame) or (covers(@reserved, frame) and not layout.is_hole(frame)))
         and laptop.off_limits.holes.has(frame) == layout.is_hole(frame)
     }
+}
+
+// True if memory has 0xff in the image's holes, and 0xee in each other frame that's reserved.
+pub spec fn Waking.is_shown_in(self, memory: Memory, layout: Layout) -> Bool {
+  every frame: Frame {
+    if layout.is_hole(frame) {
+      is_filled(memory.at(frame), 0xff)
+    } else if layout.is_reserved(frame) or covers(@reserved, frame) {
+      is_filled(memory.at(frame), 0xee)
+    }
+  }
 }
 
 pub spec fn Waking.is_misplaced(self, layout: Layout) -> Bool {

@@ -32,6 +32,8 @@ pub proof fn bitmaps_agree(file: [u8], layout: Layout, other: Layout) {
   require starts_image(file, layout, 0), starts_image(file, other, 0)
   claim layout.frame_count == other.frame_count
   claim every frame: Int { layout.saved.has(frame) == other.saved.has(frame) }
+  claim every frame: Int { layout.is_reserved(frame) == other.is_reserved(frame) }
+  claim every frame: Int { layout.is_hole(frame) == other.is_hole(frame) }
   claim every end: Size {
     count_below(layout.saved, end) == count_below(other.saved, end)
   }
