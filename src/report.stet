@@ -103,6 +103,8 @@ pub fn of_frames(final_copy: FinalCopy) -> Text {
 pub fn frames_text(frames: [Frame]) -> Text { RangeList { ranges: ranges_of(frames) }.text() }
 
 fn row_unless_zero(label: Str, pages: PageCount) -> Text {
+  claim if pages > 0 { result == row(label, pages) } else { result.is_empty() }
+
   if pages == 0 { "" } else { row(label, pages) }
 }
 

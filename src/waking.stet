@@ -47,6 +47,11 @@ spec fn Waking.is_loader_off_limits(self, layout: Layout, frame: Int) -> Bool {
     and (layout.is_hole(frame) or layout.is_reserved(frame) or covers(@reserved, frame))
 }
 
+spec fn Waking.is_lowest_off_limits(self, layout: Layout, frame: Int) -> Bool {
+  @is_loader_off_limits(layout, frame)
+    and every lower in 0..frame { not @is_loader_off_limits(layout, lower) }
+}
+
 pub spec fn Waking.takes_a_home(self, layout: Layout) -> Bool {
   any frame: Int { layout.saved.has(frame) and covers(@reserved, frame) }
 }
@@ -80,6 +85,31 @@ pub Misplaced is Shown {
 pub data TakenHomes { homes: List<Frame> } where homes.size > 0
 
 pub fn Waking.laptop(self, layout: Layout) -> Laptop {
+  proved require layout.is_sound()
+  claim if succeeds { @gives(result, layout) }
+
+  // The first refusal that applies is given.
+  claim (fails Misplaced(_)) == @is_misplaced(layout)
+  claim (fails Misplaced(:loader_outside(_))) == goes_outside(@loader, layout)
+  claim (fails Misplaced(:reserved_outside(_)))
+    == (goes_outside(@reserved, layout) and not goes_outside(@loader, layout))
+  claim (fails TakenHomes(_)) == (@takes_a_home(layout) and not @is_misplaced(layout))
+
+  // It names the loader's lowest frame that's off limits, or all the taken homes in order.
+  claim if fails Misplaced(:loader_in_hole(frame)) {
+    @is_lowest_off_limits(layout, frame) and layout.is_hole(frame)
+  }
+
+  claim if fails Misplaced(:loader_in_reserved(frame)) {
+    @is_lowest_off_limits(layout, frame) and not layout.is_hole(frame)
+  }
+
+  claim if fails TakenHomes(refusal) {
+    refusal.homes.is_sorted() and every frame: Frame {
+      refusal.homes.has(frame) == (layout.saved.has(frame) and covers(@reserved, frame))
+    }
+  }
+
   // This comes before the bitmaps are made, since a range that's far outside would need a huge one.
   last = layout.frame_count - 1
   if @loader.any(range => range.last > last) { fail Misplaced.loader_outside(last) }
