@@ -40,3 +40,20 @@ scribble 16773120 4096
 grep -q 'extra copies  *2,000 pages' report
 grep -q 'page tables  *66 pages' report
 grep -q '^Restored' report
+
+# The same laptop, with most of its 64 GiB as a hole. The tables still cover all of it.
+cat > map <<'END'
+0-9999            used
+10000-269999      reserved
+270000-16771044   hole
+16771045-16773119 free
+16773120-16777215 used
+END
+"$PROGRAM" save map ram -o image
+"$PROGRAM" restore image --loader 0-999,16776216-16777215 --reserved 10000-16771044 > report
+grep -q 'reserved  *260,000 pages' report
+grep -q 'Holes  *16,501,045 pages' report
+grep -q 'page tables  *66 pages' report
+grep -q 'Spare memory needed  *2,075 pages' report
+grep -q 'Spare memory available  *2,075 pages' report
+grep -q '^Restored' report
