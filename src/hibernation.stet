@@ -109,7 +109,6 @@ pub proof fn round_trip(ram: [u8], map: MemoryMap, file: [u8], layout: Layout, m
   about is_image_of(file, map, ram), is_restored(memory, file, layout)
   claim has_used_pages(memory, map, ram)
 
-  prove memory.frame_count() == map.frame_count
   image_format.bitmaps_agree(file, layout, map.layout())
 }
 
