@@ -37,40 +37,84 @@ The kernel's 512 frames are back, though the loader was in half of them. A large
     cmp -n 2097152 tmp/before.ram tmp/after.ram
     tmp/main plan tmp/laptop.image --loader 0-2047
 
+A [second laptop](example/firmware.map) has frames that its firmware reserves, and a hole with no memory at all. On waking, its firmware reserves 32 more frames:
+
+    tmp/main fill example/firmware.map -o tmp/before.ram
+    tmp/main save example/firmware.map tmp/before.ram -o tmp/firmware.image
+    tmp/main restore tmp/firmware.image --loader 256-767 --reserved 768-799 -v -o tmp/after.ram
+
+The plan keeps clear of those, and of the hole at 1024-1535:
+
+    Memory                          3,584 pages    14.0 MiB
+      reserved                        112 pages     448 KiB
+    Holes                             512 pages     2.0 MiB
+    Loader                            512 pages     2.0 MiB
+    Saved                           2,480 pages     9.7 MiB
+      straight home                 2,224 pages     8.7 MiB
+      extra copies                    256 pages     1.0 MiB
+    Spare memory needed               262 pages     1.0 MiB
+      waiting pages                   256 pages     1.0 MiB
+      copy list                         2 pages       8 KiB
+      page tables                       3 pages      12 KiB
+      copy code                         1 page        4 KiB
+    Spare memory available            736 pages     2.9 MiB
+    Each bitmap takes 512 bytes.
+    Copy code:   800
+    Page tables: 801-803
+    Copy list:   804-805
+    Final copy, from waiting frames to homes:
+      806-1023 -> 256-473
+      1536-1573 -> 474-511
+    Restored. Every saved page is in its original frame, and the checksum matches.
+
+In the restored dump, every byte of a reserved frame is 0xee, and of a hole 0xff. If the firmware takes a saved page's home, the image is refused:
+
+    tmp/main plan tmp/firmware.image --loader 256-767 --reserved 0-31,4000-4095
+
+That prints `shuffle: the firmware has taken saved frames: 16-31,4000-4031`.
+
 | Command | What it does |
 |-|-|
 | `fill MAP -o DUMP [--seed N]` | Makes up a laptop's memory. A dump is raw bytes, 4,096 to a frame, so you can bring your own. |
-| `save MAP DUMP -o IMAGE` | Writes the used pages to an image, and leaves out free and reloadable ones. |
-| `plan IMAGE --loader RANGES [-v]` | Reports the extra copies and spare memory needed. `-v` names the frames. |
-| `restore IMAGE --loader RANGES [-v] [-o DUMP]` | Reports the same, and carries out the plan. |
+| `save MAP DUMP -o IMAGE` | Writes the used pages to an image, and leaves out the rest. It records which frames are reserved or holes. |
+| `plan IMAGE --loader RANGES [--reserved RANGES] [-v]` | Reports the extra copies and spare memory needed. `-v` names the frames. |
+| `restore IMAGE --loader RANGES [--reserved RANGES] [-v] [-o DUMP]` | Reports the same, and carries out the plan. |
 
-A [map](example/laptop.map) lists every frame in order, as `used`, `reloadable` or `free`. Ranges include both ends, in decimal or `0x` hex. The image's format is at the top of [src/image_format.stet](src/image_format.stet).
+A [map](example/laptop.map) lists every frame in order, as `used`, `reloadable`, `free`, `reserved` or `hole`. Ranges include both ends, in decimal or `0x` hex. The image's format is at the top of [src/image_format.stet](src/image_format.stet).
 
-The exit code is 1 if the image can't fit, 2 for a bad argument or a file that can't be used, 3 for a damaged image, and 102 if the system refuses more memory.
+The exit code is 1 if the image can't fit, 2 for a bad argument or a file that can't be used, 3 for a damaged image, 4 if the firmware has taken a saved frame, and 102 if the system refuses more memory. `plan` and `restore` give the first of these refusals that applies. Only the last comes with a report, and none writes `--out`.
+
+1. The image has damage that `plan` can see (3).
+2. `--loader`, or else `--reserved`, goes past the last frame (2).
+3. The loader is in a hole or a reserved frame (2).
+4. `--reserved` covers a saved page's home (4).
+5. There are too few safe frames (1).
 
 ## How it works
 
-1. **Plan.** One bitmap has the saved frames, and another the loader's. A page in both is *blocked*, and a frame in neither is *safe*. If any page is blocked, it takes a safe frame for each one, one for each 255 entries of the copy list, one for each page table (three for the first GiB, and about one for each after that) and one for the copy's code.
+1. **Plan.** One bitmap has the saved frames, and another the loader's. A page in both is *blocked*, and a frame in neither is *safe*, unless it's in the bitmap of reserved frames or of holes. If any page is blocked, it takes a safe frame for each one, one for each 255 entries of the copy list, one for each page table (three for the first GiB, and about one for each after that) and one for the copy's code.
 2. **Load.** A blocked page waits in its safe frame. All the others go straight home.
 3. **Final copy.** The code, the list and x86-64 page tables are written to the simulated memory. The copy gets just three registers, and reaches its list and each page through those tables, so overwriting them would crash it. Its code is only a marker that's checked before each move. No instructions are emulated.
 
-For a 16 GiB laptop with 12 GiB in use and a 1 GiB loader, saving took 12 s, planning 0.01 s, and restoring 8 s, or 31 s with a dump. Restoring needs real memory for the saved pages, the loader and the spare frames (13.2 GiB there), and 8 bytes for each frame.
+For a 16 GiB laptop with 12 GiB in use and a 1 GiB loader, saving took 12 s, planning 0.01 s, and restoring 8 s, or 31 s with a dump. Restoring needs real memory for the saved pages, the loader and the spare frames (13.2 GiB there), and 8 bytes for each frame. A hole or a reserved frame takes only those 8, which is 2 MiB for each GiB.
 
 ## What's proved
 
-These hold for any size of laptop, any map and any loader. Those about a file suppose that no other program changes it while it's read. None rules out a failing disk, or running out of real memory.
+These hold for any size of laptop, any map, any loader and any `--reserved`. Those about a file suppose that no other program changes it while it's read. None rules out a failing disk, or running out of real memory.
 
 | Proved | Where the proof stops | Claims |
 |-|-|-|
 | Restoring what `save` wrote leaves every used page in its original frame, with the bytes that the dump had there, if it succeeds. `-o` is given every frame of that memory, in order. | For `-o`, it's about the pages that `dump.add_page` is given. That just those reach the file is only tested. | `hibernate`, `wake_from`, `main.restore` |
-| An image has each used page once, lowest first, and no free or reloadable one. Its checksums are right. | It's about the bytes that `Written.add_section` passes on. That just those reach the file is only tested. | `hibernate`, `image.write`, `MemoryMap.saved` |
+| An image has each used page once, lowest first, and no other page. Its bitmaps have just the map's used frames, reserved frames and holes, and it's in the first format exactly when the map has neither of the last two. Its checksums are right. | It's about the bytes that `Written.add_section` passes on. That just those reach the file is only tested. | `hibernate`, `image.write`, `MemoryMap.layout` |
 | The final copy makes one copy for each blocked page, and never overwrites its code, its list, its tables or a waiting page. It has no page fault, and it finishes. | It runs under this program's model of the hardware. That the model is x86-64's is only tested. | `final_copy.run`, `Plan` |
 | The loader's frames are unchanged until the final copy, and an image is only ever refused before that. | `-o` is written afterward, and can still fail. | `restore.restore`, `wake_from` |
+| Restoration never writes to a reserved frame or a hole, in loading or in the final copy. Afterward, the map's holes hold 0xff, and its reserved frames and the rest of `--reserved` hold 0xee. | That their bytes take no real memory was only measured. | `restore.wake`, `restore.restore`, `wake_from` |
+| Once an image is open, each of refusals 2 to 4 is given exactly when it's the first that applies, with no report and before restoration starts. Refusal 3 carries the lowest such frame, and refusal 4 just the taken homes, lowest first. | The wording, the exit codes and joining neighbors into ranges are only tested. | `Waking.laptop`, `report_and_plan`, `wake_from` |
 | The planner refuses an image exactly when there are fewer safe frames than step 1 needs, and restoration then never starts. No fewer page tables would do. | That minimum is for tables that map all of memory in 2 MiB pages, with a frame for each table. | `Plan.new`, `wake_from`, `no_fewer_tables_will_do` |
 | `restore` refuses any file that breaks the format or has a wrong checksum, and never calls another one damaged. That catches any one changed byte, and any image that's cut short or added to. | Wider damage could match a CRC-32C by chance. | `wake_from`, `changed_byte_is_damage`, `changed_size_is_damage` |
 | The report's extra copies, and its spare memory needed, part by part, are those of the plan. Its spare memory available is the number of safe frames, and its other counts are those of the bitmaps. A refusal carries the same two totals. | It's about the counts of pages that `plan` and `restore` print. The sizes in bytes, the frames that `-v` lists and the refusal's wording are only tested. | `of_cost`, `Plan`, `Plan.new`, `report_and_plan` |
-| A map that's accepted lists each frame once, with no line ignored. The bitmaps have just the frames of the used ranges and of `--loader`. A range in decimal or hex means the frames that it names. | Capital hex digits, leading zeros and a range that mixes the two bases aren't covered. Splitting a line into words, and accepting every valid map and list of ranges, are only tested. | `memory_map.parse`, `ranges.stet` |
-| A dump is refused for its size exactly when that isn't the map's, and a loader for its place exactly when it goes past the last frame. | | `dump.open`, `report_and_plan` |
+| A map that's accepted lists each frame once, with no line ignored, and isn't all holes. The planner's bitmaps have just the frames of the image, of `--loader` and of `--reserved`, and a hole stays a hole. A range in decimal or hex means the frames that it names. | Capital hex digits, leading zeros and a range that mixes the two bases aren't covered. Splitting a line into words, and accepting every valid map and list of ranges, are only tested. | `memory_map.parse`, `ranges.stet` |
+| A dump is refused for its size exactly when that isn't the map's. | | `dump.open` |
 | No argument, map, dump or image makes a command panic, whatever its bytes. | It leaves out the last checksum test, below. | `main` |
 
 **Checked at run time:** after the final copy, the pages in their frames have to match the image's checksum again, or the program panics.
