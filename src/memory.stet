@@ -91,6 +91,15 @@ pub fn Memory.copy_page(edit self, source: Frame, target: Frame) {
   @frames[target] = Box.of(@page(source))
 }
 
+// Writes zeros to a frame, and gives back the real memory that its page took.
+pub fn Memory.clear(edit self, frame: Frame) {
+  require frame < @frame_count()
+  claim @is_after_write(old self, frame, zero_page)
+
+  // A reserved frame or a hole needs a page to hold zeros, so that a stray write shows.
+  @frames[frame] = if @off_limits.has(frame) { Box.of(zero_page) } else { none }
+}
+
 // Returns one of the little-endian 64-bit words that a page consists of.
 pub fn word_at(page: Page, slot: Int) -> u64 {
   require 0 <= slot < words_per_page

@@ -24,6 +24,16 @@ test "a reserved frame and a hole have their own bytes, and a stray write to eit
   expect memory.page(frame) == zero_page and memory.page(2) == [byte; page_size]
 }
 
+test "clearing zeros just its own frame, and would show in a reserved frame or a hole" {
+  var memory = Memory(5, OffLimits { reserved: BitSet.of([0]), holes: BitSet.of([1]) })
+  for frame in [2, 3] { memory.write(frame, [7; page_size]) }
+  cleared = each(0..5)
+  memory.clear(cleared)
+  for frame, byte in [u8(0xee), 0xff, 7, 7, 0] {
+    expect memory.page(frame) == if frame == cleared { zero_page } else { [byte; page_size] }
+  }
+}
+
 test "words are little-endian, and padded with zeros" {
   page = page_of_words([1, 0x0302])
   expect page[..11] == [1, 0, 0, 0, 0, 0, 0, 0, 2, 3, 0]

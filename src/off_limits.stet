@@ -5,7 +5,7 @@ import bitset { BitSet }
 pub data OffLimits { reserved: BitSet = BitSet(), holes: BitSet = BitSet() }
   where not reserved.has_any(holes)
 
-pub spec fn OffLimits.has(self, frame: Int) -> Bool { @reserved.has(frame) or @holes.has(frame) }
+pub fn OffLimits.has(self, frame: Int) -> Bool { @reserved.has(frame) or @holes.has(frame) }
 
 pub fn OffLimits.is_below(self, end: Int) -> Bool {
   @reserved.first_from(end) is none and @holes.first_from(end) is none

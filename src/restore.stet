@@ -1,6 +1,6 @@
 // Carries out a plan on a laptop that has just woken.
 import ./final_copy
-import ./memory { Frame, Memory, Page, fetch, page_size }
+import ./memory { Frame, Memory, Page, PageCount, fetch, page_size }
 import ./plan { Laptop, Plan }
 
 // This stands for the loader's code and data.
@@ -127,4 +127,19 @@ fn hand_over(edit memory: Memory, plan: Plan) {
   planned = plan.final_copy else return
   planned.install(edit memory)
   final_copy.run(edit memory, planned.registers(), proof_only(planned))
+}
+
+// Zeros the frames that weren't saved, and returns how many. Reserved frames and holes are left
+// out, since they mustn't be written, and so nothing was left in them.
+pub fn clear(edit memory: Memory, laptop: Laptop) -> PageCount {
+  require memory.frame_count() == laptop.frame_count
+
+  var cleared = 0
+  for frame in 0..laptop.frame_count {
+    if laptop.saved.has(frame) or laptop.off_limits.has(frame) { continue }
+    memory.clear(frame)
+    cleared += 1
+  }
+
+  cleared
 }

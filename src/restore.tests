@@ -8,7 +8,7 @@ fn original(frame: Frame) -> Page {
   page_of_words(List.filled_by(words_per_page, slot => u64(1 + frame * words_per_page + slot)))
 }
 
-// Returns false if the laptop was refused.
+// Restores a laptop and then clears it. Returns false if it was refused.
 fn check_restoration(roles: [Role]) -> Bool {
   plan = Plan(laptop_of(roles)) catch _ { return false }
   var memory = wake(plan.laptop)
@@ -18,6 +18,16 @@ fn check_restoration(roles: [Role]) -> Bool {
     if role is :loader { expect memory.page(frame) == loader_page }
     if role is :reserved { expect memory.page(frame) == [0xee; page_size] }
     if role is :hole { expect memory.page(frame) == [0xff; page_size] }
+  }
+
+  expect clear(edit memory, plan.laptop) == roles.count(role => role is :safe | :loader)
+  for frame, role in roles {
+    expect memory.page(frame) == match role {
+      :home | :blocked => original(frame)
+      :safe | :loader => [0; page_size]
+      :reserved => [0xee; page_size]
+      :hole => [0xff; page_size]
+    }
   }
 
   true
