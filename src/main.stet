@@ -5,7 +5,7 @@ import ./dump
 import ./hibernation { has_used_pages, hibernate, is_image_of, resume }
 import ./image { Image }
 import ./image_format { is_image, is_undamaged }
-import ./memory { Memory, Page, words_per_page, zero_page }
+import ./memory { Memory, Page, PageCount, words_per_page, zero_page }
 import ./memory_map { MemoryMap }
 import ./plan { Plan }
 import ./ranges { RangeList }
@@ -45,6 +45,7 @@ data Restoring {
   loader: RangeList,     // the frames that the loader occupies, as in 16-31,0x80-0xff
   reserved: RangeList?,  // more frames that the firmware reserves on waking
   verbose: Bool,         // list the frames that the final copy uses
+  clear: Bool,           // zero the frames that weren't saved, except reserved ones and holes
   out: cli.File?,        // where to write a dump of the restored memory
 }
 
@@ -60,6 +61,7 @@ Restoring is cli.Cli {
   loader as "-l --loader RANGES",
   reserved as "--reserved RANGES",
   verbose as "-v --verbose",
+  clear as "--clear",
   out as "-o --out DUMP"
 }
 
@@ -117,7 +119,7 @@ fn run(command: Command) {
     }
     :restore(image_file, options) => {
       waking = Waking(options.loader, options.reserved)
-      restore(image_file.path(), waking, options.verbose, options.out?.path())
+      restore(image_file.path(), waking, options.verbose, options.clear, options.out?.path())
     }
   }
 }
@@ -160,39 +162,40 @@ fn save(map_path: Path, dump_path: Path, out: Path) {
   io.write_stdout(report.of_image(map, map.count(:used)))
 }
 
-fn restore(image_path: Path, waking: Waking, verbose: Bool, out: Path?) {
+fn restore(image_path: Path, waking: Waking, verbose: Bool, clear: Bool, out: Path?) {
   // The dump gets each frame of the restored memory, in order. A refused image writes nothing.
   claim before dump.save(path, _, _) {
-    out is some(given) and path == given and wake_from(image_path, waking, _) returned _
+    out is some(given) and path == given and wake_from(image_path, waking, _, clear) returned _
   }
 
   claim before dump.add_page(page, _) {
-    last wake_from returned memory and page == memory.at(dump.add_page.calls.size)
+    last wake_from returned woken and page == woken.memory.at(dump.add_page.calls.size)
   }
 
   claim if succeeds {
-    last wake_from(image_path, waking, _) returned memory
-      and (out is none or dump.add_page.calls.size == memory.frame_count())
+    last wake_from(image_path, waking, _, clear) returned woken
+      and (out is none or dump.add_page.calls.size == woken.memory.frame_count())
   }
 
   if out is some(path) { refuse_overwrite(image_path, path) }
-  memory = wake_from(image_path, waking, verbose)
+  woken = wake_from(image_path, waking, verbose, clear)
   if out is some(path) {
-    dump.save(path, memory.frame_count(), frame => memory.page(frame))
+    dump.save(path, woken.memory.frame_count(), frame => woken.memory.page(frame))
   }
 
-  io.write_stdout(
-    "Restored. Every saved page is in its original frame, and the checksum matches.\n"
-  )
+  io.write_stdout(report.of_success(woken.cleared))
 }
 
-fn wake_from(image_path: Path, waking: Waking, verbose: Bool) -> Memory {
+// `cleared` is none without --clear.
+data Woken { memory: Memory, cleared: PageCount? }
+
+fn wake_from(image_path: Path, waking: Waking, verbose: Bool, clear: Bool) -> Woken {
   // Every page that was saved is in its original frame, with its original bytes.
   claim every file: List<u8> {
     every map: MemoryMap {
       every ram: List<u8> {
         if succeeds and io.holds(image_path.display(), file) and is_image_of(file, map, ram) {
-          has_used_pages(result, map, ram)
+          has_used_pages(result.memory, map, ram)
         }
       }
     }
@@ -203,7 +206,7 @@ fn wake_from(image_path: Path, waking: Waking, verbose: Bool) -> Memory {
   claim every file: List<u8> {
     every map: MemoryMap {
       if succeeds and io.holds(image_path.display(), file) and is_image(file, map.layout()) {
-        waking.is_shown_in(result, map.layout())
+        waking.is_shown_in(result.memory, map.layout())
       }
     }
   }
@@ -231,12 +234,13 @@ fn wake_from(image_path: Path, waking: Waking, verbose: Bool) -> Memory {
 
   var source = image.open(image_path)
   planned = report_and_plan(source, waking, verbose)
-  memory = resume(edit source, planned)
+  var memory = resume(edit source, planned)
+  cleared = if clear { restoration.clear(edit memory, planned.laptop) } else { none }
 
   // Hibernating again has to give the same image.
   again = image.write(source.layout, frame => memory.page(frame), _ => {})
   if again.checksum != source.checksum() { restored_pages_differ() }
-  memory
+  Woken { memory, cleared }
 }
 
 fn restored_pages_differ() -> never { panic("the restored pages differ from the image's") }

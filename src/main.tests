@@ -22,6 +22,8 @@ fn with_image(scene: fn()) { with_image_of(sample_map, scene) }
 
 fn bytes_of(name: Str) -> List<u8> { read_file_bytes(name) else panic("the file should exist") }
 
+fn page_of(ram: [u8], frame: Int) -> [u8] { ram[frame * 4096..][..4096] }
+
 fn bad_input(message: Str) -> CommandResult {
   CommandResult { exit_code: 2, stderr: "shuffle: {message}\n" }
 }
@@ -529,5 +531,163 @@ test "the first refusal that applies is given, with no report and no dump" with 
     }
 
     expect read_file_bytes("woken") is none
+  })
+}
+
+const clearing_map = "0-7 used\n8-11 free\n12-15 reloadable\n16-23 used\n24-32 free\n33-39 used\n"
+
+test "the laptop that's to be cleared leaves out 17 pages" with scenarios {
+  with_image_of(clearing_map, () => {
+    filled = """
+      Memory                             40 pages     160 KiB
+        used                             23 pages      92 KiB
+        reloadable                        4 pages      16 KiB
+        free                             13 pages      52 KiB
+
+      """
+    saved = """
+      Left out                           17 pages      68 KiB
+      Saved                              23 pages      92 KiB
+      The image takes 94,332 bytes, of which 8 are its bitmap.
+
+      """
+
+    expect run_command("fill map -o ram") == CommandResult { stdout: filled }
+    expect run_command("save map ram -o image") == CommandResult { stdout: filled + saved }
+  })
+}
+
+test "--clear adds its row, with or without a final copy" with scenarios {
+  with_image_of(clearing_map, () => {
+    expect run_command("restore image --loader 20-27 --clear") == CommandResult {
+      stdout: """
+        Memory                             40 pages     160 KiB
+        Loader                              8 pages      32 KiB
+        Saved                              23 pages      92 KiB
+          straight home                    19 pages      76 KiB
+          extra copies                      4 pages      16 KiB
+        Spare memory needed                 9 pages      36 KiB
+          waiting pages                     4 pages      16 KiB
+          copy list                         1 page        4 KiB
+          page tables                       3 pages      12 KiB
+          copy code                         1 page        4 KiB
+        Spare memory available             13 pages      52 KiB
+        Each bitmap takes 8 bytes.
+        Cleared                            17 pages      68 KiB
+        Restored. Every saved page is in its original frame, and the checksum matches.
+
+        """,
+    }
+
+    expect run_command("restore image --loader 24-32 --clear -v") == CommandResult {
+      stdout: """
+        Memory                             40 pages     160 KiB
+        Loader                              9 pages      36 KiB
+        Saved                              23 pages      92 KiB
+          straight home                    23 pages      92 KiB
+          extra copies                      0 pages       0 KiB
+        Spare memory needed                 0 pages       0 KiB
+          waiting pages                     0 pages       0 KiB
+          copy list                         0 pages       0 KiB
+          page tables                       0 pages       0 KiB
+          copy code                         0 pages       0 KiB
+        Spare memory available              8 pages      32 KiB
+        Each bitmap takes 8 bytes.
+        Cleared                            17 pages      68 KiB
+        Restored. Every saved page is in its original frame, and the checksum matches.
+
+        """,
+    }
+  })
+}
+
+test "--clear leaves the saved pages, and zeros everywhere else" with scenarios {
+  with_image_of(clearing_map, () => {
+    expect run_command("restore image --loader 4-9 --clear -v -o woken") == CommandResult {
+      stdout: """
+        Memory                             40 pages     160 KiB
+        Loader                              6 pages      24 KiB
+        Saved                              23 pages      92 KiB
+          straight home                    19 pages      76 KiB
+          extra copies                      4 pages      16 KiB
+        Spare memory needed                 9 pages      36 KiB
+          waiting pages                     4 pages      16 KiB
+          copy list                         1 page        4 KiB
+          page tables                       3 pages      12 KiB
+          copy code                         1 page        4 KiB
+        Spare memory available             15 pages      60 KiB
+        Each bitmap takes 8 bytes.
+        Copy code:   10
+        Page tables: 11-13
+        Copy list:   14
+        Final copy, from waiting frames to homes:
+          15 -> 4
+          24-26 -> 5-7
+        Cleared                            17 pages      68 KiB
+        Restored. Every saved page is in its original frame, and the checksum matches.
+
+        """,
+    }
+
+    (woken, ram) = (bytes_of("woken"), bytes_of("ram"))
+    expect woken.size == ram.size
+    for frame in 0..40 {
+      is_saved = frame is 0..=7 | 16..=23 | 33..=39
+      expect page_of(woken, frame) == if is_saved { page_of(ram, frame) } else { zero_page[..] }
+    }
+  })
+}
+
+test "without --clear, the waiting frames keep their copies" with scenarios {
+  with_image_of(clearing_map, () => {
+    expect run_command("restore image --loader 4-9 -o woken") == CommandResult {
+      stdout: """
+        Memory                             40 pages     160 KiB
+        Loader                              6 pages      24 KiB
+        Saved                              23 pages      92 KiB
+          straight home                    19 pages      76 KiB
+          extra copies                      4 pages      16 KiB
+        Spare memory needed                 9 pages      36 KiB
+          waiting pages                     4 pages      16 KiB
+          copy list                         1 page        4 KiB
+          page tables                       3 pages      12 KiB
+          copy code                         1 page        4 KiB
+        Spare memory available             15 pages      60 KiB
+        Each bitmap takes 8 bytes.
+        Restored. Every saved page is in its original frame, and the checksum matches.
+
+        """,
+    }
+
+    for (waiting, home) in [(15, 4), (24, 5), (25, 6), (26, 7)] {
+      expect page_of(bytes_of("woken"), waiting) == page_of(bytes_of("ram"), home)
+    }
+  })
+}
+
+test "an image that can't fit gets no Cleared row, and plan doesn't take --clear" with scenarios {
+  with_image_of(clearing_map, () => {
+    expect run_command("restore image --loader 0-19 --clear") == CommandResult {
+      exit_code: 1,
+      stdout: """
+        Memory                             40 pages     160 KiB
+        Loader                             20 pages      80 KiB
+        Saved                              23 pages      92 KiB
+          straight home                    11 pages      44 KiB
+          extra copies                     12 pages      48 KiB
+        Spare memory needed                17 pages      68 KiB
+          waiting pages                    12 pages      48 KiB
+          copy list                         1 page        4 KiB
+          page tables                       3 pages      12 KiB
+          copy code                         1 page        4 KiB
+        Spare memory available              9 pages      36 KiB
+        Each bitmap takes 8 bytes.
+
+        """,
+      stderr: "shuffle: the image can't fit: it needs 17 spare frames, and the laptop has 9\n",
+    }
+
+    expect run_command("plan image --loader 4-9 --clear")
+      == bad_input("unknown option --clear (see --help)")
   })
 }

@@ -100,6 +100,12 @@ pub fn of_frames(final_copy: FinalCopy) -> Text {
   text
 }
 
+// Ends the report of a restoration. `cleared` is none without --clear.
+pub fn of_success(cleared: PageCount?) -> Text {
+  verdict = "Restored. Every saved page is in its original frame, and the checksum matches.\n"
+  if cleared is some(pages) { row("Cleared", pages) + verdict } else { verdict }
+}
+
 pub fn frames_text(frames: [Frame]) -> Text { RangeList { ranges: ranges_of(frames) }.text() }
 
 fn row_unless_zero(label: Str, pages: PageCount) -> Text {
