@@ -208,6 +208,14 @@ test "every used page comes back, wherever the loader is" with scenarios {
   })
 }
 
+// What --clear should print, given what a small laptop's restoration prints without it.
+fn with_cleared_row(plain: CommandResult, pages: Int) -> CommandResult {
+  count = if pages == 1 { "1 page " } else { "{pages} pages" }
+  size = "{4 * pages} KiB"
+  row = "Cleared{count.pad_start(36)}{size.pad_start(12)}\n"
+  CommandResult { stdout: plain.stdout.replace("Restored.", "{row}Restored.") }
+}
+
 type Roles = List<Role> where it.size <= 80
 
 // This knows that a small laptop's final copy takes five frames besides those of the waiting pages.
@@ -237,12 +245,19 @@ test "any small laptop comes back or is refused, as a plain count says" (
     restored = run_command("restore image --loader {loader.join(",")} -o woken")
     expect restored.exit_code == if fits { 0 } else { 1 }
     expect (read_file_bytes("woken") is not none) == fits
-    if not fits { return }
+    cleared = run_command("restore image --loader {loader.join(",")} --clear -o clean")
+    if not fits {
+      expect cleared == restored and read_file_bytes("clean") is none
+      return
+    }
 
-    (woken, ram) = (bytes_of("woken"), bytes_of("ram"))
-    expect woken.size == ram.size
+    expect cleared == with_cleared_row(restored, roles.count(role => role is :safe | :loader))
+
+    (woken, clean, ram) = (bytes_of("woken"), bytes_of("clean"), bytes_of("ram"))
+    expect woken.size == ram.size and clean.size == ram.size
     for frame, role in roles {
       page = woken[frame * 4096..][..4096]
+      expect page_of(clean, frame) == if role is :safe | :loader { zero_page[..] } else { page }
       match role {
         :home | :blocked => expect page == ram[frame * 4096..][..4096]
         :loader => expect page.all(byte => byte == 0xcc)
@@ -518,7 +533,7 @@ test "the first refusal that applies is given, with no report and no dump" with 
     ("--loader 5-8 --reserved 41,26-40", taken_homes("26-27,40-41")),
     ("--loader 5-8 --reserved 9-47", taken_homes("20-27,40-45")),
   )
-  command = each("plan image", "restore image -o woken")
+  command = each("plan image", "restore image -o woken", "restore image --clear -o woken")
   with_image_of(firmware_map, () => {
     expect run_command("{command} {options}") == refusal
 
@@ -689,5 +704,52 @@ test "an image that can't fit gets no Cleared row, and plan doesn't take --clear
 
     expect run_command("plan image --loader 4-9 --clear")
       == bad_input("unknown option --clear (see --help)")
+  })
+}
+
+test "--clear neither writes nor counts reserved frames and holes" with scenarios {
+  with_image_of(firmware_map, () => {
+    command = "restore image --loader 5-8,28 --reserved 0x1e,10-12,19 -v"
+    expect run_command("{command} --clear -o woken") == with_cleared_row(run_command(command), 10)
+
+    (woken, ram) = (bytes_of("woken"), bytes_of("ram"))
+    for frame in 0..48 {
+      page = page_of(woken, frame)
+      match frame {
+        1..=8 | 20..=27 | 40..=45 => expect page == page_of(ram, frame)
+        0 | 10 | 17..=19 | 30 | 46..=47 => expect page.all(byte => byte == 0xee)
+        11..=14 | 36..=39 => expect page.all(byte => byte == 0xff)
+        else => expect page == zero_page
+      }
+    }
+  })
+}
+
+test "the loader is cleared when there's no other frame to clear" with scenarios {
+  with_image_of(each("0-1 used\n2 free", "0 hole\n1 reserved\n2 free"), () => {
+    plain = run_command("restore image --loader 2")
+    expect run_command("restore image --loader 2 --clear") == with_cleared_row(plain, 1)
+  })
+}
+
+test "there's no Cleared row if the dump can't be written, or a page is damaged" with scenarios {
+  with_image(() => {
+    unwritten = run_command("restore image --loader 0 --clear -o lost/woken")
+    expect unwritten.exit_code == 2
+    expect unwritten == run_command("restore image --loader 0 -o lost/woken")
+    expect unwritten.stdout == run_command("plan image --loader 0").stdout
+
+    var damaged = bytes_of("image")
+    damaged[damaged.size - 5] ^= 1
+    write_file("image", damaged)
+    refusal = run_command("restore image --loader 0 --clear -o woken")
+    expect refusal.exit_code == 3 and refusal == run_command("restore image --loader 0 -o woken")
+    expect read_file_bytes("woken") is none
+  })
+}
+
+test "--clear has no short form" with scenarios {
+  with_image(() => {
+    expect run_command("restore image --loader 0 -c") == bad_input("unknown option -c (see --help)")
   })
 }

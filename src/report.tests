@@ -66,3 +66,8 @@ test "the frames that are listed read back as the plan" (runs: List<Run>, scatte
   expect frames_in(value_of(report, "Page tables:")) == planned.tables
   expect frames_in(value_of(report, "Copy list:")) == planned.list
 }
+
+test "the Cleared row is shown even if it's zero" {
+  expect of_success(0)
+    == "Cleared                             0 pages       0 KiB\n" + of_success(none)
+}

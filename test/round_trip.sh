@@ -24,6 +24,13 @@ grep -q 'Spare memory needed  *25,104 pages' report
 grep -q 'Spare memory available  *25,104 pages' report
 expect_restored 0 10000
 expect_restored 250000 20000
+
+# Clearing it leaves zeros in all the frames between the saved ones.
+"$PROGRAM" restore image --loader 5000-224895,250000-269999 --clear -o woken > report
+grep -q 'Cleared  *240,000 pages' report
+expect_restored 0 10000
+expect_restored 250000 20000
+cmp -i $((10000 * 4096)):0 -n $((240000 * 4096)) woken /dev/zero
 rm woken
 
 # With one more frame for the loader, it's refused.
@@ -40,6 +47,8 @@ scribble 16773120 4096
 grep -q 'extra copies  *2,000 pages' report
 grep -q 'page tables  *66 pages' report
 grep -q '^Restored' report
+"$PROGRAM" restore image --loader 0-999,16776216-16777215 --clear > report
+grep -q 'Cleared  *16,743,120 pages' report
 
 # The same laptop, with most of its 64 GiB as a hole. The tables still cover all of it.
 cat > map <<'END'
@@ -57,3 +66,5 @@ grep -q 'page tables  *66 pages' report
 grep -q 'Spare memory needed  *2,075 pages' report
 grep -q 'Spare memory available  *2,075 pages' report
 grep -q '^Restored' report
+"$PROGRAM" restore image --loader 0-999,16776216-16777215 --clear > report
+grep -q 'Cleared  *2,075 pages' report
