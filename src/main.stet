@@ -2,9 +2,10 @@ import cli
 import io
 import random
 import ./dump
-import ./hibernation { has_used_pages, hibernate, is_image_of, resume }
+import ./hibernation { has_used_pages, hibernate, is_image_of, is_restored, resume }
 import ./image { Image }
 import ./image_format { is_image, is_undamaged }
+import ./layout { Layout }
 import ./memory { Memory, Page, PageCount, words_per_page, zero_page }
 import ./memory_map { MemoryMap }
 import ./plan { Plan }
@@ -71,9 +72,11 @@ type OutputIsInput {}
 claim never uses io.reader
 claim never uses io.open except [regular_file.open]
 
-// Once the laptop is awake, its memory only changes under the claims of `restore.restore`.
+// Once the laptop is awake, its memory only changes under the claims of `restore.restore` and
+// `restore.clear`.
 claim never uses Memory.write except [restoration.wake, restoration.restore]
 claim never uses Memory.copy_page except [restoration.restore]
+claim never uses Memory.clear except [restoration.clear]
 
 fn main() -> u8 {
   // No argument and no file's bytes can fail a guard anywhere in the program.
@@ -177,6 +180,13 @@ fn restore(image_path: Path, waking: Waking, verbose: Bool, clear: Bool, out: Pa
       and (out is none or dump.add_page.calls.size == woken.memory.frame_count())
   }
 
+  // The report ends with the count that clearing gave.
+  claim if succeeds {
+    last wake_from returned woken
+      and last io.write_stdout(text) returned _
+      and text == report.of_success(woken.cleared).bytes
+  }
+
   if out is some(path) { refuse_overwrite(image_path, path) }
   woken = wake_from(image_path, waking, verbose, clear)
   if out is some(path) {
@@ -211,6 +221,34 @@ fn wake_from(image_path: Path, waking: Waking, verbose: Bool, clear: Bool) -> Wo
     }
   }
 
+  // With --clear, every other frame holds zeros, and is counted.
+  claim every file: List<u8> {
+    every map: MemoryMap {
+      if succeeds
+          and clear
+          and io.holds(image_path.display(), file)
+          and is_image(file, map.layout()) {
+        waking.is_cleared_in(result.memory, map.layout())
+      }
+    }
+  }
+
+  claim if succeeds and clear {
+    last report_and_plan returned planned
+      and result.cleared is some(count)
+      and count == restoration.left_over_count(planned.laptop)
+  }
+
+  // So nothing is left of the loader, the waiting pages or the final copy.
+  claim if succeeds and clear {
+    last report_and_plan returned planned and restoration.has_no_trace(result.memory, planned)
+  }
+
+  // Nothing is cleared without --clear, for a refused image, or before the pages are home.
+  claim if succeeds and not clear { result.cleared is none }
+  claim if fails { restoration.clear never called }
+  claim before restoration.clear(_, _) { clear and resume returned _ }
+
   // An image is refused if it's damaged, and isn't called damaged otherwise.
   claim every file: List<u8> {
     if io.holds(image_path.display(), file) {
@@ -236,6 +274,20 @@ fn wake_from(image_path: Path, waking: Waking, verbose: Bool, clear: Bool) -> Wo
   planned = report_and_plan(source, waking, verbose)
   var memory = resume(edit source, planned)
   cleared = if clear { restoration.clear(edit memory, planned.laptop) } else { none }
+  prove if clear { waking.is_cleared_in(memory, source.layout) }
+  prove every file: List<u8> {
+    if io.holds(image_path.display(), file) { is_restored(memory, file, source.layout) }
+  }
+
+  prove every file: List<u8> {
+    every layout: Layout {
+      if clear and io.holds(image_path.display(), file) and is_image(file, layout) {
+        waking.is_cleared_in(memory, layout)
+      }
+    }
+  } by {
+    image_format.bitmaps_agree(file, source.layout, layout)
+  }
 
   // Hibernating again has to give the same image.
   again = image.write(source.layout, frame => memory.page(frame), _ => {})

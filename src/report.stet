@@ -102,6 +102,8 @@ pub fn of_frames(final_copy: FinalCopy) -> Text {
 
 // Ends the report of a restoration. `cleared` is none without --clear.
 pub fn of_success(cleared: PageCount?) -> Text {
+  claim if cleared is some(pages) { result.starts_with(row("Cleared", pages)) }
+
   verdict = "Restored. Every saved page is in its original frame, and the checksum matches.\n"
   if cleared is some(pages) { row("Cleared", pages) + verdict } else { verdict }
 }

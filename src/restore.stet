@@ -1,6 +1,6 @@
 // Carries out a plan on a laptop that has just woken.
 import ./final_copy
-import ./memory { Frame, Memory, Page, PageCount, fetch, page_size }
+import ./memory { Frame, Memory, Page, PageCount, fetch, is_filled, page_size, zero_page }
 import ./plan { Laptop, Plan }
 
 // This stands for the loader's code and data.
@@ -129,13 +129,58 @@ fn hand_over(edit memory: Memory, plan: Plan) {
   final_copy.run(edit memory, planned.registers(), proof_only(planned))
 }
 
+// True if the frame is no page's home, and the loader or the final copy could have used it.
+pub spec fn is_left_over(laptop: Laptop, frame: Int) -> Bool {
+  laptop.is_safe(frame) or (laptop.loader.has(frame) and not laptop.saved.has(frame))
+}
+
+pub spec fn left_over_count(laptop: Laptop) -> Int {
+  range_list(0, laptop.frame_count).count(frame => is_left_over(laptop, frame))
+}
+
+// True if there are only zeros where the waiting pages and the final copy's code, tables and list
+// were, and where the loader was, unless a saved page belongs there.
+pub spec fn has_no_trace(memory: Memory, plan: Plan) -> Bool {
+  (every frame: Frame {
+    if plan.laptop.loader.has(frame) and not plan.laptop.saved.has(frame) {
+      is_filled(memory.at(frame), 0)
+    }
+  })
+    and if plan.final_copy is some(planned) {
+      (every move in planned.moves { is_filled(memory.at(move.waiting), 0) })
+        and every frame: Frame {
+          if planned.runs_from(frame) { is_filled(memory.at(frame), 0) }
+        }
+    }
+}
+
 // Zeros the frames that weren't saved, and returns how many. Reserved frames and holes are left
 // out, since they mustn't be written, and so nothing was left in them.
 pub fn clear(edit memory: Memory, laptop: Laptop) -> PageCount {
   require memory.frame_count() == laptop.frame_count
+  claim memory.frame_count() == laptop.frame_count
+  claim every frame: Frame {
+    memory.at(frame) == if is_left_over(laptop, frame) { zero_page } else { (old memory).at(frame) }
+  }
+
+  claim result == left_over_count(laptop)
+  claim if (old memory).shows(laptop.off_limits) { memory.shows(laptop.off_limits) }
+  claim before Memory.clear(_, frame) { not laptop.off_limits.has(frame) }
+  claim never panics
 
   var cleared = 0
   for frame in 0..laptop.frame_count {
+    invariant memory.frame_count() == laptop.frame_count
+    invariant cleared == range_list(0, frame).count(done => is_left_over(laptop, done))
+    invariant every other: Frame {
+      memory.at(other)
+        == if other < frame and is_left_over(laptop, other) {
+          zero_page
+        } else {
+          (old memory).at(other)
+        }
+    }
+
     if laptop.saved.has(frame) or laptop.off_limits.has(frame) { continue }
     memory.clear(frame)
     cleared += 1

@@ -36,6 +36,17 @@ pub spec fn Waking.is_shown_in(self, memory: Memory, layout: Layout) -> Bool {
   }
 }
 
+// True if memory has zeros in each frame that isn't saved, reserved or a hole.
+pub spec fn Waking.is_cleared_in(self, memory: Memory, layout: Layout) -> Bool {
+  every frame in 0..layout.frame_count {
+    layout.saved.has(frame)
+      or layout.is_hole(frame)
+      or layout.is_reserved(frame)
+      or covers(@reserved, frame)
+      or is_filled(memory.at(frame), 0)
+  }
+}
+
 pub spec fn Waking.is_misplaced(self, layout: Layout) -> Bool {
   goes_outside(@loader, layout)
     or goes_outside(@reserved, layout)
