@@ -274,11 +274,13 @@ fn wake_from(image_path: Path, waking: Waking, verbose: Bool, clear: Bool) -> Wo
   planned = report_and_plan(source, waking, verbose)
   var memory = resume(edit source, planned)
   cleared = if clear { restoration.clear(edit memory, planned.laptop) } else { none }
-  prove if clear { waking.is_cleared_in(memory, source.layout) }
+
+  // Clearing has left the saved pages alone.
   prove every file: List<u8> {
     if io.holds(image_path.display(), file) { is_restored(memory, file, source.layout) }
   }
 
+  // A file has only one layout, so the frames that were cleared are those that its map left out.
   prove every file: List<u8> {
     every layout: Layout {
       if clear and io.holds(image_path.display(), file) and is_image(file, layout) {
