@@ -37,6 +37,15 @@ The kernel's 512 frames are back, though the loader was in half of them. A large
     cmp -n 2097152 tmp/before.ram tmp/after.ram
     tmp/main plan tmp/laptop.image --loader 0-2047
 
+The waiting frames still hold second copies of saved pages, and the loader's bytes and the final copy's are left too. To wake with zeros in their place, add `--clear`:
+
+    tmp/main restore tmp/laptop.image --loader 256-767,3900-4095 --clear -o tmp/after.ram
+
+The report then ends with a count of the cleared frames, including those that already held zeros:
+
+    Cleared                         1,536 pages     6.0 MiB
+    Restored. Every saved page is in its original frame, and the checksum matches.
+
 A [second laptop](example/firmware.map) has frames that its firmware reserves, and a hole with no memory at all. On waking, its firmware reserves 32 more frames:
 
     tmp/main fill example/firmware.map -o tmp/before.ram
@@ -78,7 +87,7 @@ That prints `shuffle: the firmware has taken saved frames: 16-31,4000-4031`.
 | `fill MAP -o DUMP [--seed N]` | Makes up a laptop's memory. A dump is raw bytes, 4,096 to a frame, so you can bring your own. |
 | `save MAP DUMP -o IMAGE` | Writes the used pages to an image, and leaves out the rest. It records which frames are reserved or holes. |
 | `plan IMAGE --loader RANGES [--reserved RANGES] [-v]` | Reports the extra copies and spare memory needed. `-v` names the frames. |
-| `restore IMAGE --loader RANGES [--reserved RANGES] [-v] [-o DUMP]` | Reports the same, and carries out the plan. |
+| `restore IMAGE --loader RANGES [--reserved RANGES] [-v] [--clear] [-o DUMP]` | Reports the same, and carries out the plan. `--clear` then zeros every frame that wasn't saved, except reserved frames and holes, which it neither writes nor counts. |
 
 A [map](example/laptop.map) lists every frame in order, as `used`, `reloadable`, `free`, `reserved` or `hole`. Ranges include both ends, in decimal or `0x` hex. The image's format is at the top of [src/image_format.stet](src/image_format.stet).
 
@@ -95,6 +104,7 @@ The exit code is 1 if the image can't fit, 2 for a bad argument or a file that c
 1. **Plan.** One bitmap has the saved frames, and another the loader's. A page in both is *blocked*, and a frame in neither is *safe*, unless it's in the bitmap of reserved frames or of holes. If any page is blocked, it takes a safe frame for each one, one for each 255 entries of the copy list, one for each page table (three for the first GiB, and about one for each after that) and one for the copy's code.
 2. **Load.** A blocked page waits in its safe frame. All the others go straight home.
 3. **Final copy.** The code, the list and x86-64 page tables are written to the simulated memory. The copy gets just three registers, and reaches its list and each page through those tables, so overwriting them would crash it. Its code is only a marker that's checked before each move. No instructions are emulated.
+4. **Clear,** if `--clear` is given, whether or not there was a final copy. A cleared frame keeps no page, so this takes no more real memory.
 
 For a 16 GiB laptop with 12 GiB in use and a 1 GiB loader, saving took 12 s, planning 0.01 s, and restoring 8 s, or 31 s with a dump. Restoring needs real memory for the saved pages, the loader and the spare frames (13.2 GiB there), and 8 bytes for each frame. A hole or a reserved frame takes only those 8, which is 2 MiB for each GiB.
 
@@ -104,11 +114,12 @@ These hold for any size of laptop, any map, any loader and any `--reserved`. Tho
 
 | Proved | Where the proof stops | Claims |
 |-|-|-|
-| Restoring what `save` wrote leaves every used page in its original frame, with the bytes that the dump had there, if it succeeds. `-o` is given every frame of that memory, in order. | For `-o`, it's about the pages that `dump.add_page` is given. That just those reach the file is only tested. | `hibernate`, `wake_from`, `main.restore` |
+| Restoring what `save` wrote leaves every used page in its original frame, with the bytes that the dump had there, if it succeeds, with or without `--clear`. `-o` is given every frame of that memory, in order, after any clearing. | For `-o`, it's about the pages that `dump.add_page` is given. That just those reach the file is only tested. | `hibernate`, `wake_from`, `main.restore` |
 | An image has each used page once, lowest first, and no other page. Its bitmaps have just the map's used frames, reserved frames and holes, and it's in the first format exactly when the map has neither of the last two. Its checksums are right. | It's about the bytes that `Written.add_section` passes on. That just those reach the file is only tested. | `hibernate`, `image.write`, `MemoryMap.layout` |
 | The final copy makes one copy for each blocked page, and never overwrites its code, its list, its tables or a waiting page. It has no page fault, and it finishes. | It runs under this program's model of the hardware. That the model is x86-64's is only tested. | `final_copy.run`, `Plan` |
-| The loader's frames are unchanged until the final copy, and an image is only ever refused before that. | `-o` is written afterward, and can still fail. | `restore.restore`, `wake_from` |
-| Restoration never writes to a reserved frame or a hole, in loading or in the final copy. Afterward, the map's holes hold 0xff, and its reserved frames and the rest of `--reserved` hold 0xee. | That their bytes take no real memory was only measured. | `restore.wake`, `restore.restore`, `wake_from` |
+| The loader's frames are unchanged until the final copy or clearing, and an image is only ever refused before those. | `-o` is written afterward, and can still fail. | `restore.restore`, `wake_from` |
+| Restoration never writes to a reserved frame or a hole, in loading, in the final copy or in clearing. Afterward, the map's holes hold 0xff, and its reserved frames and the rest of `--reserved` hold 0xee. | That their bytes take no real memory was only measured. | `restore.wake`, `restore.restore`, `restore.clear`, `wake_from` |
+| With `--clear`, every frame that isn't saved, reserved or a hole ends up as zeros, and `Cleared` is the number of those frames. So nothing is left of the loader, the waiting copies, or the final copy's code, tables and list. Nothing is cleared without the flag, or if the image is refused. | It's about the simulated memory, and not this program's own. That the row is left out without the flag, or after a failure, is only tested. Time and real memory were only measured. | `restore.clear`, `wake_from`, `main.restore`, `of_success` |
 | Once an image is open, each of refusals 2 to 4 is given exactly when it's the first that applies, with no report and before restoration starts. Refusal 3 carries the lowest such frame, and refusal 4 just the taken homes, lowest first. | The wording, the exit codes and joining neighbors into ranges are only tested. | `Waking.laptop`, `report_and_plan`, `wake_from` |
 | The planner refuses an image exactly when there are fewer safe frames than step 1 needs, and restoration then never starts. No fewer page tables would do. | That minimum is for tables that map all of memory in 2 MiB pages, with a frame for each table. | `Plan.new`, `wake_from`, `no_fewer_tables_will_do` |
 | `restore` refuses any file that breaks the format or has a wrong checksum, and never calls another one damaged. That catches any one changed byte, and any image that's cut short or added to. | Wider damage could match a CRC-32C by chance. | `wake_from`, `changed_byte_is_damage`, `changed_size_is_damage` |
@@ -117,6 +128,6 @@ These hold for any size of laptop, any map, any loader and any `--reserved`. Tho
 | A dump is refused for its size exactly when that isn't the map's. | | `dump.open` |
 | No argument, map, dump or image makes a command panic, whatever its bytes. | It leaves out the last checksum test, below. | `main` |
 
-**Checked at run time:** after the final copy, the pages in their frames have to match the image's checksum again, or the program panics.
+**Checked at run time:** after the final copy and any clearing, the pages in their frames have to match the image's checksum again, or the program panics.
 
 **Also only tested:** `fill`, passing the command line's values to each command, what `save` prints, messages and exit codes, refusing pipes, a repeated option, a dump that changes while it's saved and an `--out` that names an input, and keeping the old file if `save` or `restore` is interrupted.
