@@ -110,24 +110,30 @@ For a 16 GiB laptop with 12 GiB in use and a 1 GiB loader, saving took 12 s, pla
 
 ## What's proved
 
-These hold for any size of laptop, any map, any loader and any `--reserved`. Those about a file suppose that no other program changes it while it's read. None rules out a failing disk, or running out of real memory.
+These hold for any size of laptop, any map, any loader and any `--reserved`. They share three limits:
+
+- They suppose that no other program changes a file while it's read. `save` can miss such a change, so let a dump's writer finish first.
+- None rules out an error from a file, or running out of real memory. That good files are opened, read and written without an error is only tested.
+- They cover the bytes that the program hands over to be written. That just those bytes reach the image or the dump is only tested.
 
 | Proved | Where the proof stops | Claims |
 |-|-|-|
-| Restoring what `save` wrote leaves every used page in its original frame, with the bytes that the dump had there, if it succeeds, with or without `--clear`. `-o` is given every frame of that memory, in order, after any clearing. | For `-o`, it's about the pages that `dump.add_page` is given. That just those reach the file is only tested. | `hibernate`, `wake_from`, `main.restore` |
-| An image has each used page once, lowest first, and no other page. Its bitmaps have just the map's used frames, reserved frames and holes, and it's in the first format exactly when the map has neither of the last two. Its checksums are right. | It's about the bytes that `Written.add_section` passes on. That just those reach the file is only tested. | `hibernate`, `image.write`, `MemoryMap.layout` |
+| After `save` and a successful `restore`, every used page is in its original frame with its original bytes, with or without `--clear`. `-o` gets every frame of that memory, in order, after any clearing. | | `hibernate`, `wake_from`, `main.restore` |
+| An image has each used page once, lowest first, and no other page. It records just the map's used frames, reserved frames and holes, and its checksums are right. It has three bitmaps if the map has a reserved frame or a hole, and otherwise one. | | `hibernate`, `image.write`, `MemoryMap.layout` |
 | The final copy makes one copy for each blocked page, and never overwrites its code, its list, its tables or a waiting page. It has no page fault, and it finishes. | It runs under this program's model of the hardware. That the model is x86-64's is only tested. | `final_copy.run`, `Plan` |
 | The loader's frames are unchanged until the final copy or clearing, and an image is only ever refused before those. | `-o` is written afterward, and can still fail. | `restore.restore`, `wake_from` |
-| Restoration never writes to a reserved frame or a hole, in loading, in the final copy or in clearing. Afterward, the map's holes hold 0xff, and its reserved frames and the rest of `--reserved` hold 0xee. | That their bytes take no real memory was only measured. | `restore.wake`, `restore.restore`, `restore.clear`, `wake_from` |
-| With `--clear`, every frame that isn't saved, reserved or a hole ends up as zeros, and `Cleared` is the number of those frames. So nothing is left of the loader, the waiting copies, or the final copy's code, tables and list. Nothing is cleared without the flag, or if the image is refused. | It's about the simulated memory, and not this program's own. That the row is left out without the flag, or after a failure, is only tested. Time and real memory were only measured. | `restore.clear`, `wake_from`, `main.restore`, `of_success` |
-| Once an image is open, each of refusals 2 to 4 is given exactly when it's the first that applies, with no report and before restoration starts. Refusal 3 carries the lowest such frame, and refusal 4 just the taken homes, lowest first. | The wording, the exit codes and joining neighbors into ranges are only tested. | `Waking.laptop`, `report_and_plan`, `wake_from` |
-| The planner refuses an image exactly when there are fewer safe frames than step 1 needs, and restoration then never starts. No fewer page tables would do. | That minimum is for tables that map all of memory in 2 MiB pages, with a frame for each table. | `Plan.new`, `wake_from`, `no_fewer_tables_will_do` |
-| `restore` refuses any file that breaks the format or has a wrong checksum, and never calls another one damaged. That catches any one changed byte, and any image that's cut short or added to. | Wider damage could match a CRC-32C by chance. | `wake_from`, `changed_byte_is_damage`, `changed_size_is_damage` |
-| The report's extra copies, and its spare memory needed, part by part, are those of the plan. Its spare memory available is the number of safe frames, and its other counts are those of the bitmaps. A refusal carries the same two totals. | It's about the counts of pages that `plan` and `restore` print. The sizes in bytes, the frames that `-v` lists and the refusal's wording are only tested. | `of_cost`, `Plan`, `Plan.new`, `report_and_plan` |
-| A map that's accepted lists each frame once, with no line ignored, and isn't all holes. The planner's bitmaps have just the frames of the image, of `--loader` and of `--reserved`, and a hole stays a hole. A range in decimal or hex means the frames that it names. | Capital hex digits, leading zeros and a range that mixes the two bases aren't covered. Splitting a line into words, and accepting every valid map and list of ranges, are only tested. | `memory_map.parse`, `ranges.stet` |
+| Restoration never writes to a reserved frame or a hole, in loading, in the final copy or in clearing. Afterward, the map's holes hold 0xff, and its reserved frames and the rest of `--reserved` hold 0xee. | | `restore.wake`, `restore.restore`, `restore.clear`, `wake_from` |
+| With `--clear`, every frame that isn't saved, reserved or a hole ends up as zeros, and `Cleared` is the number of those frames. So nothing is left of the loader, the waiting copies, or the final copy's code, tables and list. Nothing is cleared without the flag, or if the image is refused. | Only the simulated memory is cleared, and not this program's own memory or the image. That the row is left out without the flag, or after a failure, is only tested. | `restore.clear`, `wake_from`, `main.restore`, `of_success` |
+| A range past the last frame, a loader in a hole or a reserved frame, and a home that the firmware has taken are each refused exactly when that's the first refusal that applies, before any report or restoration. The second names the loader's lowest such frame, and the third just the taken homes, lowest first. | Printing those frames, with neighbors joined into ranges, is only tested. | `Waking.laptop`, `report_and_plan`, `wake_from` |
+| An image is refused for lack of room exactly when there are too few safe frames for its waiting pages and the final copy's list, tables and code. Restoration then never starts. No fewer page tables would do. | That minimum is for tables that map all of memory in 2 MiB pages, with a frame for each table. | `Plan.new`, `wake_from`, `no_fewer_tables_will_do` |
+| `restore` refuses any file that breaks the format or has a wrong checksum, and never calls a good image damaged. That catches any one changed byte, and any image that's cut short or added to. | Wider damage could match a CRC-32C by chance, and a forged image can match it on purpose. `plan` doesn't read the pages, so it misses damage in those. | `wake_from`, `changed_byte_is_damage`, `changed_size_is_damage` |
+| The report's extra copies, and its spare memory needed, part by part, are those of the plan. Its spare memory available is the number of safe frames, and its other counts are those of the bitmaps. A refusal for lack of room has the same totals, needed and available. | It's about the counts of pages that `plan` and `restore` print. The sizes in bytes and the frames that `-v` lists are only tested. | `of_cost`, `Plan`, `Plan.new`, `report_and_plan` |
+| A map that's accepted lists each frame once, with no line ignored, and isn't all holes. The planner's bitmaps have just the frames of the image, of `--loader` and of `--reserved`, and a hole stays a hole. A range in decimal or hex means the frames that it names. | Capital hex digits, leading zeros and a range that mixes the two bases aren't covered. Dropping comments, splitting a line into words, refusing a malformed range, and accepting every valid map and list of ranges are only tested. | `memory_map.parse`, `ranges.stet` |
 | A dump is refused for its size exactly when that isn't the map's. | | `dump.open` |
 | No argument, map, dump or image makes a command panic, whatever its bytes. | It leaves out the last checksum test, below. | `main` |
 
 **Checked at run time:** after the final copy and any clearing, the pages in their frames have to match the image's checksum again, or the program panics.
 
 **Also only tested:** `fill`, passing the command line's values to each command, what `save` prints, messages and exit codes, refusing pipes, a repeated option, a dump that changes while it's saved and an `--out` that names an input, and keeping the old file if `save` or `restore` is interrupted.
+
+**Only measured:** time and real memory, including that clearing takes no more real memory, and that the bytes of reserved frames and holes take none.
