@@ -753,3 +753,19 @@ test "--clear has no short form" with scenarios {
     expect run_command("restore image --loader 0 -c") == bad_input("unknown option -c (see --help)")
   })
 }
+
+test "a map with a lone CR is refused, and nothing is written" with scenarios {
+  (map, line) = each(
+    ("0-7 used # kernel\r8-15 used\n8-15 free\n", 1),
+    ("0-15 used\n16-47 free\n48-55 used # drivers\r56-63 used\n56-63 free\n", 3),
+    ("0-15 used\r\n16-63 free\r", 2),
+  )
+  with_image(() => {
+    write_file("map", map)
+    for arguments in ["save map ram -o new", "fill map -o new"] {
+      expect run_command(arguments) == bad_input("map line {line}: a CR must be followed by an LF")
+    }
+
+    expect read_file_bytes("new") is none
+  })
+}
