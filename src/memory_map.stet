@@ -80,6 +80,11 @@ pub fn parse(text: Str) -> MemoryMap {
     }
   }
 
+  // Nor can a line hide inside another, behind a CR.
+  claim if succeeds {
+    every line in text.lines() { not line.has('\r') }
+  }
+
   claim if succeeds {
     any region in result.regions { region.kind != :hole }
   }

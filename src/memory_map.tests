@@ -39,3 +39,31 @@ test "a mistake is reported with its line" {
   expect parse("0-3 used\n3-5 free") fails :out_of_order(2, 4)
   expect parse("0-3 used\n5 free") fails :out_of_order(2, 4)
 }
+
+table Ending | text: Str | is_allowed: Bool {
+  lf         | "\n"      | true
+  cr_lf      | "\r\n"    | true
+  cr         | "\r"      | false
+  cr_cr_lf   | "\r\r\n"  | false
+}
+
+table Filler | text: Str {
+  nothing    | ""
+  space      | " "
+  comment    | " # a note"
+}
+
+test "however its lines end, a map loses none, or is refused at its first bad one" (
+  first: (Filler, Ending),
+  rest: List<(Filler, Ending)>,
+) {
+  lines = [first] + rest
+  var text = ""
+  for frame, (filler, ending) in lines { text.add("{frame} used{filler.text}{ending.text}") }
+
+  outcome = "{parse(text).count(:used)} used" catch problem { "{problem}" }
+  expect outcome == match lines.find_where(((_, ending)) => not ending.is_allowed) {
+    some(at) => "map line {at + 1}: a CR must be followed by an LF"
+    none => "{lines.size} used"
+  }
+}
