@@ -29,7 +29,7 @@
 - The checksums catch accidents. They don't stop someone from forging an image.
 - The loader occupies at least one frame. Its ranges, like those of `--reserved`, may overlap and come in any order. Commas separate them, so `0-1,023` means frames 0, 1 and 23.
 - An option that takes a value can only be given once, so all the ranges go in one `--loader` or `--reserved`.
-- A map is UTF-8, and its lines end with LF or CR LF. A lone CR doesn't end a line or a comment.
+- A map is UTF-8, and its lines end with LF or CR LF. One with a CR that no LF follows is refused, even in a comment or at the very end. A refusal names the first bad line of any kind, counting lines by LF.
 - A laptop has at most 2^35 frames (128 TiB), holes included, which is all that the page tables can map.
 - A dump or an image has to be a regular file, and not a pipe.
 - `save` refuses a dump whose size or modification time changes while it's read, and keeps the old image. It can't see a write that changes neither, as one through a memory mapping may not.

@@ -39,6 +39,7 @@ pub spec fn MemoryMap.lists(self, frame: Int, kind: Kind) -> Bool {
 pub type BadMap =
   | empty
   | only_holes
+  | lone_cr(line: Int)
   | malformed(line: Int)
   | unknown_kind(line: Int)
   | out_of_order(line: Int, expected: Int)
@@ -48,6 +49,7 @@ pub BadMap is Shown {
     match self {
       :empty => "the map lists no frames"
       :only_holes => "the map lists nothing but holes"
+      :lone_cr(line) => "map line {line}: a CR must be followed by an LF"
       :malformed(line) =>
         "map line {line}: expected a range of frames below 2^35 and a kind, as in 0-255 used"
       :unknown_kind(line) =>
@@ -95,6 +97,7 @@ pub fn parse(text: Str) -> MemoryMap {
   for index, line in text.lines() {
     invariant covers_once(regions, next_frame)
 
+    if line.has('\r') { fail BadMap.lone_cr(index + 1) }  // `lines` drops the CR of a CR LF.
     words = words_of(line)
     if words.is_empty() { continue }
     [range, name] = words else fail BadMap.malformed(index + 1)

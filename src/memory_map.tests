@@ -38,6 +38,9 @@ test "a mistake is reported with its line" {
   expect parse("1-3 used") fails :out_of_order(1, 0)
   expect parse("0-3 used\n3-5 free") fails :out_of_order(2, 4)
   expect parse("0-3 used\n5 free") fails :out_of_order(2, 4)
+  expect parse("0-3 used\n\r") fails :lone_cr(2)
+  expect parse("0-3 dirty\n4 free\r") fails :unknown_kind(1)
+  expect parse("0-3\rused\n4 dirty") fails :lone_cr(1)
 }
 
 table Ending | text: Str | is_allowed: Bool {
