@@ -769,3 +769,15 @@ test "a map with a lone CR is refused, and nothing is written" with scenarios {
     expect read_file_bytes("new") is none
   })
 }
+
+test "a thousands comma before a zero is refused as a malformed range" with scenarios {
+  (mistyped, malformed) = each(
+    ("plan image --loader 0-2,047", "plan image --loader 0-2,x"),
+    ("restore image -l 0-3 --reserved 20-024 -o new", "restore image -l 0-3 --reserved x -o new"),
+  )
+  with_image_of("000-015 used\n016-063 free\n", () => {
+    expect run_command(malformed).exit_code == 2
+    expect run_command(mistyped) == run_command(malformed)
+    expect read_file_bytes("new") is none
+  })
+}
