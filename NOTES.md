@@ -27,7 +27,7 @@
 - `--reserved` adds to the image's reserved frames, for one run. A frame that's reserved twice counts once, and a hole stays a hole.
 - `Memory` counts reserved frames but not holes, and `Left out` is `Memory` less `Saved`. The rows `reserved` and `Holes` are each shown only if they aren't zero.
 - The checksums catch accidents. They don't stop someone from forging an image.
-- The loader occupies at least one frame. Its ranges, like those of `--reserved`, may overlap and come in any order. Commas separate them, so `0-1,023` means frames 0, 1 and 23.
+- The loader occupies at least one frame. Its ranges, like those of `--reserved`, may overlap and come in any order. Commas separate them.
 - An option that takes a value can only be given once, so all the ranges go in one `--loader` or `--reserved`.
 - A map is UTF-8, and its lines end with LF or CR LF. One with a CR that no LF follows is refused, even in a comment or at the very end. A refusal names the first bad line of any kind, counting lines by LF.
 - A laptop has at most 2^35 frames (128 TiB), holes included, which is all that the page tables can map.

@@ -91,6 +91,8 @@ That prints `shuffle: the firmware has taken saved frames: 16-31,4000-4031`.
 
 A [map](example/laptop.map) lists every frame in order, as `used`, `reloadable`, `free`, `reserved` or `hole`. Ranges include both ends, in decimal or `0x` hex. The image's format is at the top of [src/image_format.stet](src/image_format.stet).
 
+**Don't use thousands commas in `--loader` or `--reserved`,** though the report prints them. A comma separates ranges, so `0-1,535` means three frames: 0, 1 and 535. `0-2,047` is refused, since in these options a decimal number of two or more digits can't begin with 0. Hex numbers and a map's numbers can.
+
 The exit code is 1 if the image can't fit, 2 for a bad argument or a file that can't be used, 3 for a damaged image, 4 if the firmware has taken a saved frame, and 102 if the system refuses more memory. `plan` and `restore` give the first of these refusals that applies. Only the last comes with a report, and none writes `--out`.
 
 1. The image has damage that `plan` can see (3).

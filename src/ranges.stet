@@ -67,10 +67,17 @@ pub RangeList is FromText {
     claim never panics
 
     var ranges = List<FrameRange>()
-    for part in text.split(',') { ranges.push(try parse_range(part)) }
+    for part in text.split(',') {
+      // In "0-2,047", the comma was meant as a thousands separator.
+      if part.split('-').any(has_leading_zero) { return none }
+      ranges.push(try parse_range(part))
+    }
+
     RangeList { ranges }
   }
 }
+
+fn has_leading_zero(number: Str) -> Bool { number.bytes is ['0', '0'..='9', ..] }
 
 pub fn bitmap_of(ranges: [FrameRange]) -> BitSet {
   claim every frame: Int {
