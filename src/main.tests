@@ -1,6 +1,6 @@
 import bitset { BitSet }
 import server/scenarios {
-  CommandResult, check_all_or_nothing, read_file_bytes, run_command, write_file,
+  CommandResult, check_all_or_nothing, main_host, read_file_bytes, run_command, write_file,
 }
 import sim
 import ./layout { Layout }
@@ -779,5 +779,24 @@ test "a thousands comma before a zero is refused as a malformed range" with scen
     expect run_command(malformed).exit_code == 2
     expect run_command(mistyped) == run_command(malformed)
     expect read_file_bytes("new") is none
+  })
+}
+
+const writing_commands: List<Text> = ["fill map", "save map ram", "restore image --loader 0"]
+
+fn file_names() -> List<Text> { main_host().edit_disk(disk => disk.files.keys().sorted()) }
+
+test "wherever a run is killed beside another, the next leaves no hidden file" with scenarios {
+  (command, operation) = ("{each(writing_commands)} -o out", each(1..=60))
+  with_image(() => {
+    // This save stands for the other run.
+    io.save_with("out", _ => {
+      (_, killed) = sim.pause_at_file_operation(operation, 1m, () => run_command(command), sim.kill)
+      expect killed is none or operation < 60  // So no operation is left out.
+    })
+
+    next = run_command(command)
+    expect next.exit_code == 0 and next.stderr == ""
+    expect file_names() == ["image", "map", "out", "ram"]
   })
 }
