@@ -12,6 +12,7 @@
 6. A damaged image is refused while the loader is still intact.
 7. Restoration never writes to a reserved frame or a hole, in loading, in the final copy or in clearing.
 8. With `--clear`, nothing is left of the loader, of the waiting copies, or of the final copy's code, tables and list. Without it, nothing is cleared.
+9. Removing killed runs' leftovers never harms another file or another run.
 
 ## Other rules
 - The processor is an x86-64: 4 KiB frames, and four-level page tables that map every frame up to the last in 2 MiB pages, holes included.
@@ -33,5 +34,6 @@
 - A laptop has at most 2^35 frames (128 TiB), holes included, which is all that the page tables can map.
 - A dump or an image has to be a regular file, and not a pipe.
 - `save` refuses a dump whose size or modification time changes while it's read, and keeps the old image. It can't see a write that changes neither, as one through a memory mapping may not.
-- `--out` replaces its file all at once or not at all, and is refused if it names an input. A killed run leaves a hidden `.NAME.….saving~` file beside it, until the next run that writes that name.
+- `--out` replaces its file all at once or not at all, and is refused if it names an input.
+- Leftovers are removed just after `--out` is replaced, and only those of that name. If it's a link, they're those of the file that it leads to. One that can't be opened, locked or removed, or whose folder can't be listed, stays with no message.
 - A command that can't print exits with 2, even if it has already written `--out`.

@@ -93,6 +93,8 @@ A [map](example/laptop.map) lists every frame in order, as `used`, `reloadable`,
 
 **Don't use thousands commas in `--loader` or `--reserved`,** though the report prints them. A comma separates ranges, so `0-1,535` means three frames: 0, 1 and 535. `0-2,047` is refused, since in these options a decimal number of two or more digits can't begin with 0. Hex numbers and a map's numbers can.
 
+A run that's killed while it writes `-o NAME` leaves a hidden `.NAME.….saving~` file beside it, which may hold saved pages. The next successful run that writes that name removes every such file that it can, except those of runs that are still writing.
+
 The exit code is 1 if the image can't fit, 2 for a bad argument or a file that can't be used, 3 for a damaged image, 4 if the firmware has taken a saved frame, and 102 if the system refuses more memory. `plan` and `restore` give the first of these refusals that applies. Only the last comes with a report, and none writes `--out`.
 
 1. The image has damage that `plan` can see (3).

@@ -2,9 +2,10 @@
 import io
 import system
 import ./memory { Frame, FrameCount, Page, page_size, zero_page }
+import ./output_file
 
 pub fn save(path: Path, frame_count: FrameCount, page_in: fn(Frame) -> Page) {
-  io.save_with(path, add => for frame in 0..frame_count { add_page(page_in(frame), add) })
+  output_file.save(path, add => for frame in 0..frame_count { add_page(page_in(frame), add) })
 }
 
 // Every call of `add` has to be made here, or the claims won't see it.

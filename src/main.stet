@@ -8,6 +8,7 @@ import ./image_format { is_image, is_undamaged }
 import ./layout { Layout }
 import ./memory { Memory, Page, PageCount, words_per_page, zero_page }
 import ./memory_map { MemoryMap }
+import ./output_file
 import ./plan { Plan }
 import ./ranges { RangeList }
 import ./regular_file
@@ -71,6 +72,9 @@ type OutputIsInput {}
 // A dump or an image is never opened without asking what kind of file it is.
 claim never uses io.reader
 claim never uses io.open except [regular_file.open]
+
+// Every command that writes a file tidies up after killed runs.
+claim never uses files except [files.read, output_file.save]
 
 // Once the laptop is awake, its memory only changes under the claims of `restore.restore` and
 // `restore.clear`.
@@ -157,7 +161,7 @@ fn save(map_path: Path, dump_path: Path, out: Path) {
   file = regular_file.open(dump_path)
 
   // A change has to be found before the new image replaces the old one.
-  io.save_with(out, add => file.fail_if_changed(() => {
+  output_file.save(out, add => file.fail_if_changed(() => {
     var source = dump.open(file, map.frame_count)
     _ = hibernate(map, edit source, add)
   }))

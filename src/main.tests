@@ -1,6 +1,6 @@
 import bitset { BitSet }
 import server/scenarios {
-  CommandResult, check_all_or_nothing, main_host, read_file_bytes, run_command, write_file,
+  CommandResult, check_all_or_nothing, check_concurrent, read_file_bytes, run_command, write_file,
 }
 import sim
 import ./layout { Layout }
@@ -784,7 +784,7 @@ test "a thousands comma before a zero is refused as a malformed range" with scen
 
 const writing_commands: List<Text> = ["fill map", "save map ram", "restore image --loader 0"]
 
-fn file_names() -> List<Text> { main_host().edit_disk(disk => disk.files.keys().sorted()) }
+fn hidden_files() -> List<Text> { io.list_names(".").filter(name => name.starts_with(".")) }
 
 test "wherever a run is killed beside another, the next leaves no hidden file" with scenarios {
   (command, operation) = ("{each(writing_commands)} -o out", each(1..=60))
@@ -797,6 +797,58 @@ test "wherever a run is killed beside another, the next leaves no hidden file" w
 
     next = run_command(command)
     expect next.exit_code == 0 and next.stderr == ""
-    expect file_names() == ["image", "map", "out", "ram"]
+    expect hidden_files() == []
+  })
+}
+
+const leftover = ".out.19f79b1921bbcfff-2.saving~"
+
+test "removing leftovers never disturbs a run that's still writing" with scenarios {
+  command = each(writing_commands)
+  with_image(() => {
+    write_file(leftover, "pages")
+    check_concurrent("{command} -o out", "fill map --seed 2 -o out")
+  })
+}
+
+test "a run that takes a leftover's name while it's being removed isn't disturbed" with scenarios {
+  operation = each(1..=40)
+  with_image(() => {
+    write_file(leftover, "pages")
+    (paused, saved) = sim.pause_at_file_operation(
+      operation,
+      1s,
+      () => run_command("fill map -o out"),
+      _ => {
+        // The inner save takes the leftover's name if it can, and outlasts the pause.
+        io.save_with("out", _ => io.save_with("out", _ => scenarios.wait(2s)))
+      },
+    )
+
+    expect saved is none or operation < 40  // So no operation is left out.
+    expect paused.exit_code == 0 and hidden_files() == []
+  })
+}
+
+test "a file that only looks like a leftover is kept" with scenarios {
+  lookalikes = [
+    "tmp-1-2-3-4",
+    "tmp-307101939-3466253858-1133547721-490989572",
+    ".partial-tree-of-out",
+    ".out.saving~",
+    ".out.notes.saving~",
+    ".out.0123456789abcdef.saving~",
+    ".out.19f79b1921bbcfff-copy.saving~",
+    ".out.old.19f79b1921bbcfff.saving~",
+    "out.19f79b1921bbcfff.saving~",
+    "{leftover}.kept",
+    "{leftover}/notes",
+    "below/{leftover}",
+  ]
+  with_image(() => {
+    for name in lookalikes { write_file(name, "mine") }
+    saved = run_command("save map ram -o out")
+    expect saved.exit_code == 0 and saved.stderr == ""
+    for name in lookalikes { expect bytes_of(name) == "mine".bytes }
   })
 }
