@@ -1,6 +1,8 @@
 import sim
+import siphash
 import system { FakeDisk }
 import tasks
+import xxh
 import ./memory { max_frames }
 
 with Fs, Disk, FileInfo, FileControl = FakeDisk.new()
@@ -157,4 +159,72 @@ test "a frame in two bitmaps, or past the last, is refused even with right check
   expect opened(forged(10, each([4, 4, 0], [4, 0, 4], [0, 4, 4]))) fails Damage.overlap
   expect opened(forged(10, each([0, 1 << 10, 0], [0, 0, 1 << 10]))) fails Damage.bad_bitmap
   expect opened(forged(max_frames, [0, 0, 1])) fails Damage.too_short
+}
+
+type Check = crc32c | crc32 | crc64 | xxh64 | siphash
+
+fn Check.of(self, record: [u8]) -> List<u8> {
+  match self {
+    :crc32c => concat([crc.crc32c(0, record).le_bytes()])
+    :crc32 => concat([crc.crc32(0, record).le_bytes()])
+    :crc64 => concat([crc.crc64(0, record).le_bytes()])
+    :xxh64 => concat([xxh.xxh64(record).le_bytes()])
+    :siphash => concat([siphash.siphash13([0; 16], 0, record).le_bytes()])
+  }
+}
+
+// Pages that differ only in a record, which ends with its own check.
+data Records { start: u8, size: Int where 1 <= it <= 3800 }
+
+fn Records.image(self, check: Check, fillers: [u8; 3]) -> List<u8> {
+  var bytes = List<u8>()
+  _ = write(
+    Layout { frame_count: 10, saved: BitSet.of([0, 1, 2]) },
+    frame => {
+      record = List.filled(@size, fillers[frame])
+      checked = record + check.of(record)
+      var page = zero_page
+      page[@start..][..checked.size].copy_from(checked)
+      page
+    },
+    piece => bytes.extend(piece),
+  )
+  bytes
+}
+
+fn is_accepted(bytes: [u8]) -> Bool {
+  _ = pages_in(bytes) catch Damage(_) { return false }
+  true
+}
+
+test "whatever its pages hold, a mix of two images is refused" (
+  records: Records,
+  fillers: [[u8; 3]; 2],
+  tear: u16,
+) {
+  for check in Check.all {
+    (earlier, later) = (records.image(check, fillers[0]), records.image(check, fillers[1]))
+    for at in Int(tear) % 4100..earlier.size by 4100 {
+      torn = concat([later[..at], earlier[at..]])
+      expect is_accepted(torn) == (torn == earlier or torn == later)
+    }
+  }
+}
+
+test "whatever its pages hold, an image is refused if one is out of place" (
+  records: Records,
+  fillers: [u8; 3],
+  sources: [u8; 3],
+  moves_checksums: Bool,
+) {
+  moved = if moves_checksums { 4100 } else { 4096 }
+  for check in Check.all {
+    good = records.image(check, fillers)
+    var shuffled = copy good
+    for place, source in sources {
+      shuffled[32 + 4100 * place..][..moved].copy_from(good[32 + 4100 * Int(source % 3)..][..moved])
+    }
+
+    expect is_accepted(shuffled) == (shuffled == good)
+  }
 }
