@@ -5,7 +5,7 @@ import io
 import ./bitmaps
 import ./dump { Dump }
 import ./image { Damage, Image }
-import ./image_format { has_page, is_image }
+import ./image_format { has_page, is_image, needs_digest }
 import ./layout { Layout }
 import ./memory { Frame, Memory, fetch }
 import ./memory_map { MemoryMap }
@@ -24,6 +24,8 @@ pub fn hibernate(map: MemoryMap, edit source: Dump, add: fn([u8]) fails io.Error
   claim every ram: List<u8> {
     if succeeds and io.holds((old source).file.name, ram) { is_image_of(result.bytes, map, ram) }
   }
+
+  claim if succeeds { needs_digest(result.bytes) }
 
   layout = map.layout()
   written = image.write(layout, frame => source.page(frame), add)

@@ -2,22 +2,24 @@
 import bitset { BitSet }
 import crc
 import io
+import siphash
 import system
 import ./bitmaps { count_below, count_grows, is_below }
 import ./image_format {
-  checksum_before, has_bitmap, has_header, has_page, has_section, is_bitmap_of, is_image,
-  is_undamaged, offset_after, starts_image,
+  checksum_before, digest_after, digest_of_start, digest_with, has_bitmap, has_header, has_page,
+  has_right_size, has_section, is_bitmap_of, is_image, is_undamaged, needs_digest, offset_after,
+  section_at, starts_image,
 }
 import ./layout { Layout }
 import ./memory { Frame, FrameCount, Page, PageCount, fetch, page_size, zero_page }
 import ./off_limits { OffLimits }
 import ./regular_file
 
-const plain_magic = "HIBSHUF1"
-const off_limits_magic = "HIBSHUF2"
+const magic_prefix = "HIBSHUF"
 const magic_size = 8
 const header_size = 16
 const checksum_size = 4
+const digest_size = 8
 
 pub table Damage | message: LogLine {
   not_an_image   | "it isn't a hibernation image"
@@ -25,6 +27,7 @@ pub table Damage | message: LogLine {
   bad_bitmap     | "its bitmap is damaged"
   overlap        | "it has a frame in two bitmaps"
   bad_page       | "one of its pages is damaged"
+  bad_digest     | "it's torn, has pages out of place or is damaged at its end"
   too_short      | "it's cut short"
   too_long       | "it has bytes after its last page"
 }
@@ -35,17 +38,32 @@ pub fn bitmap_count(has_off_limits: Bool) -> Int {
   if has_off_limits { 3 } else { 1 }
 }
 
+// Returns the size of the image that `write` gives.
 pub fn size(frame_count: FrameCount, has_off_limits: Bool, page_count: PageCount) -> Int {
+  sections_size(frame_count, has_off_limits, page_count) + digest_size
+}
+
+fn sections_size(frame_count: FrameCount, has_off_limits: Bool, page_count: PageCount) -> Int {
   header_size
     + checksum_size
     + bitmap_count(has_off_limits) * (bitmap_size(frame_count) + checksum_size)
     + page_count * (page_size + checksum_size)
 }
 
-// What has been written so far, and its last checksum. Only claims can read the bytes.
-pub type Written {
-  pub readonly bytes: ProofOnly<List<u8>> = proof_only([]),
-  pub readonly checksum: u32 = 0,
+fn next_digest(digest: u64, section: [u8]) -> u64 {
+  claim result == digest_with(digest, section)
+
+  siphash.siphash13([0; 16], digest, section)
+}
+
+// A whole image. Only claims can read the bytes.
+pub type Written { pub readonly bytes: ProofOnly<List<u8>> }
+
+// The sections that have been written so far.
+pub type SectionWriter {
+  bytes: ProofOnly<List<u8>> = proof_only([]),
+  checksum: u32 = 0,
+  digest: u64 = 0,
 }
   claim @checksum == checksum_before(@bytes, @bytes.size)
 
@@ -56,7 +74,9 @@ pub fn write<E>(
   add: fn([u8]) fails E,
 ) -> Written {
   proved require layout.is_sound()
-  claim if succeeds { is_image(result.bytes, layout) }
+  claim if succeeds {
+    is_image(result.bytes, layout) and needs_digest(result.bytes)
+  }
 
   // Each saved page is read, and goes in its own place. No other page is even read.
   claim if succeeds {
@@ -78,6 +98,8 @@ pub fn write<E>(
     invariant 0 <= next <= layout.frame_count
     invariant starts_image(written.bytes, layout, page_count)
     invariant written.bytes.size == offset_after(layout, page_count)
+    invariant needs_digest(written.bytes)
+    invariant written.digest == digest_after(written.bytes, layout, page_count)
     invariant every done: Frame {
       if done < next and layout.saved.has(done) { fetch(done, _) returned _ }
     }
@@ -93,18 +115,22 @@ pub fn write<E>(
   }
 
   proof count_grows(layout.saved, next, layout.frame_count)
-  written
+  written.finish(add)
 }
 
-fn write_start<E>(layout: Layout, add: fn([u8]) fails E) -> Written {
+fn write_start<E>(layout: Layout, add: fn([u8]) fails E) -> SectionWriter {
   proved require layout.is_sound()
   claim if succeeds {
     starts_image(result.bytes, layout, 0) and result.bytes.size == offset_after(layout, 0)
   }
 
-  magic = if layout.off_limits is none { plain_magic } else { off_limits_magic }
-  var written = Written {}
-  written.add_section(concat([magic, u64(layout.frame_count).le_bytes()]), add)
+  claim if succeeds {
+    needs_digest(result.bytes) and result.digest == digest_after(result.bytes, layout, 0)
+  }
+
+  version = if layout.off_limits is none { "3" } else { "4" }
+  var written = SectionWriter {}
+  written.add_section(concat([magic_prefix, version, u64(layout.frame_count).le_bytes()]), add)
   spec header = written.bytes
   written.add_section(encode_bitmap(layout.frame_count, layout.saved), add)
   if layout.off_limits is some(off_limits) {
@@ -137,27 +163,42 @@ fn encode_bitmap(frame_count: FrameCount, frames: BitSet) -> List<u8> {
   bitmap
 }
 
-// Every call of `add` has to be made here, or the claims won't see it.
-fn Written.add_section<E>(edit self, section: [u8], add: fn([u8]) fails E) {
+// Every call of `add` has to be made here or in `finish`, or the claims won't see it.
+fn SectionWriter.add_section<E>(edit self, section: [u8], add: fn([u8]) fails E) {
   spec start = (old @bytes).size
   claim if succeeds { @bytes == old @bytes + section + @checksum.le_bytes() }
   claim if succeeds {
     has_section(@bytes, start, section.size) and @bytes[start..start + section.size] == section
   }
 
+  claim if succeeds { @digest == digest_with(old @digest, section) }
+
   checksum = crc.crc32c(@checksum, section)
   add(section)
   add(checksum.le_bytes())
-  self = Written { bytes: proof_only(@bytes + section + checksum.le_bytes()), checksum }
+  self = SectionWriter {
+    bytes: proof_only(@bytes + section + checksum.le_bytes()),
+    checksum,
+    digest: next_digest(@digest, section),
+  }
+}
+
+fn SectionWriter.finish<E>(self, add: fn([u8]) fails E) -> Written {
+  claim if succeeds { result.bytes == @bytes + @digest.le_bytes() }
+
+  add(@digest.le_bytes())
+  Written { bytes: proof_only(@bytes + @digest.le_bytes()) }
 }
 
 // This is only here for its claim, that the bytes on record are the ones that `add` really gets.
-pub fn records_what_it_adds(before: Written, section: [u8]) -> ProofOnly<Bool> {
+pub fn records_what_it_adds(before: SectionWriter, section: [u8]) -> ProofOnly<Bool> {
   claim result
 
   var written = copy before, added = List<u8>()
   written.add_section(section, piece => added.extend(piece))
-  proof_only(written.bytes == before.bytes + added)
+  var ending = List<u8>()
+  whole = written.finish(piece => ending.extend(piece))
+  proof_only(written.bytes == before.bytes + added and whole.bytes == written.bytes + ending)
 }
 
 // An image whose header, bitmaps and size have been checked. Its pages from `next_frame` on are
@@ -166,6 +207,7 @@ pub unique type Image {
   pub readonly layout: Layout,
   pub readonly next_frame: Size = 0,
   sections: SectionReader,
+  checksum_before_pages: u32,
 }
   claim @layout.is_sound()
   claim @sections.input.position() == offset_after(@layout, count_below(@layout.saved, @next_frame))
@@ -175,10 +217,18 @@ pub spec fn Image.name(self) -> Str { @sections.input.name }
 // True if the file has the right size, and is undamaged as far as this has read.
 pub spec fn Image.has_checked(self, file: [u8]) -> Bool {
   opaque
-  file.size == offset_after(@layout, count_below(@layout.saved, @layout.frame_count))
-    and starts_image(file, @layout, count_below(@layout.saved, @next_frame))
-    and @sections.follows(file)
+  @has_checked_sections(file) and if @has_no_more_pages() { is_image(file, @layout) }
 }
+
+spec fn Image.has_checked_sections(self, file: [u8]) -> Bool {
+  page_count = count_below(@layout.saved, @next_frame)
+  has_right_size(file, @layout)
+    and starts_image(file, @layout, page_count)
+    and @sections.follows(file)
+    and @sections.has_digest(file, digest_after(file, @layout, page_count))
+}
+
+fn Image.has_no_more_pages(self) -> Bool { @layout.saved.first_from(@next_frame) is none }
 
 pub fn open(path: Path) -> Image {
   claim if succeeds { result.name() == path.display() and result.next_frame == 0 }
@@ -205,10 +255,14 @@ pub fn open(path: Path) -> Image {
   }
 
   page_count = bitmaps.count(layout.saved, layout.frame_count)
-  expected_size = size(layout.frame_count, layout.off_limits is not none, page_count)
+  var expected_size = sections_size(layout.frame_count, layout.off_limits is not none, page_count)
+  if sections.digest is not none { expected_size += digest_size }
   if file_size < expected_size { fail Damage.too_short }
   if file_size > expected_size { fail Damage.too_long }
-  Image { layout, sections }
+
+  var image = Image { layout, checksum_before_pages: sections.checksum, sections }
+  image.check_digest_at_end()
+  image
 }
 
 fn decode_bitmap(bitmap: [u8]) -> BitSet {
@@ -241,18 +295,54 @@ pub fn Image.page(edit self, frame: Frame) -> Page {
   var page = zero_page
   @sections.read(edit page, :bad_page)
   @next_frame = frame + 1
+  @check_digest_at_end()
   page
 }
 
-// Returns the checksum of all that has been read.
-pub fn Image.checksum(self) -> u32 { @sections.checksum }
+// The digest is checked as a part of reading the last page, so the loader is still there to refuse
+// the image. If there are no pages, it's a part of opening it.
+fn Image.check_digest_at_end(edit self) {
+  claim @name() == (old self).name() and identical(@layout, old @layout)
+  claim @next_frame == old @next_frame
+  claim every file: List<u8> {
+    if io.holds(@name(), file) and (old self).has_checked_sections(file) {
+      (if succeeds { @has_checked(file) }) and if is_image(file, @layout) { never fails Damage }
+    }
+  }
 
-unique type SectionReader { input: io.Reader, checksum: u32 = 0 }
+  claim never panics
+
+  if not @has_no_more_pages() { return }
+  proof count_grows(
+    @layout.saved,
+    min(@next_frame, @layout.frame_count),
+    max(@next_frame, @layout.frame_count),
+  )
+  @sections.check_digest()
+}
+
+// True if these pages have the same checksum as the image's, once all of those have been read.
+pub fn Image.matches(self, page_in: fn(Frame) -> Page) -> Bool {
+  var checksum = @checksum_before_pages
+  for frame in @layout.saved.iter() { checksum = crc.crc32c(checksum, page_in(frame)) }
+  checksum == @sections.checksum
+}
+
+// `digest` is none for an image that has none.
+unique type SectionReader { input: io.Reader, checksum: u32 = 0, digest: u64? = none }
   claim @input.end == system.no_limit
 
 // True if the checksum so far is the one that the file has just before the next section.
 spec fn SectionReader.follows(self, file: [u8]) -> Bool {
   @checksum == checksum_before(file, @input.position())
+}
+
+spec fn SectionReader.has_digest(self, file: [u8], digest: u64) -> Bool {
+  @digest == if needs_digest(file) { digest } else { none }
+}
+
+spec fn SectionReader.has_digested(self, before: SectionReader, section: [u8]) -> Bool {
+  @digest == if before.digest is some(digest) { digest_with(digest, section) } else { none }
 }
 
 fn SectionReader.read_layout(edit self, file_size: Int) -> Layout {
@@ -263,7 +353,11 @@ fn SectionReader.read_layout(edit self, file_size: Int) -> Layout {
   }
 
   claim every file: List<u8> {
-    if succeeds and io.holds(@input.name, file) { starts_image(file, result, 0) and @follows(file) }
+    if succeeds and io.holds(@input.name, file) {
+      starts_image(file, result, 0)
+        and @follows(file)
+        and @has_digest(file, digest_after(file, result, 0))
+    }
   }
 
   claim every file: List<u8> {
@@ -301,7 +395,9 @@ fn SectionReader.read_header(edit self) -> Header {
   claim if succeeds { @input.position() == header_size + checksum_size }
   claim every file: List<u8> {
     if succeeds and io.holds(@input.name, file) {
-      has_header(file, result.frame_count, result.has_off_limits) and @follows(file)
+      has_header(file, result.frame_count, result.has_off_limits)
+        and @follows(file)
+        and @has_digest(file, digest_of_start(file, result.frame_count, 0))
     }
   }
 
@@ -316,15 +412,14 @@ fn SectionReader.read_header(edit self) -> Header {
   }
 
   _ = @input.fill(magic_size)
-  has_off_limits = @input.buffered().starts_with(off_limits_magic)
-  if not has_off_limits and not @input.buffered().starts_with(plain_magic) {
-    fail Damage.not_an_image
-  }
+  version = @input.buffered().strip_prefix(magic_prefix)?.first() else fail Damage.not_an_image
+  if version is not '1'..='4' { fail Damage.not_an_image }
+  if version is '3' | '4' { @digest = 0 }
 
   var header = [u8(0); header_size]
   @read(edit header, :bad_header)
   frame_count = FrameCount.of(header.load_le64(magic_size)) else fail Damage.bad_header
-  Header { frame_count, has_off_limits }
+  Header { frame_count, has_off_limits: version is '2' | '4' }
 }
 
 fn SectionReader.read_bitmap(edit self, frame_count: FrameCount) -> BitSet {
@@ -337,7 +432,9 @@ fn SectionReader.read_bitmap(edit self, frame_count: FrameCount) -> BitSet {
 
   claim every file: List<u8> {
     if succeeds and io.holds(@input.name, file) and (old self).follows(file) {
-      has_bitmap(file, start, frame_count, result) and @follows(file)
+      has_bitmap(file, start, frame_count, result)
+        and @follows(file)
+        and @has_digested(old self, section_at(file, start, bitmap_size(frame_count)))
     }
   }
 
@@ -368,6 +465,7 @@ fn SectionReader.read(edit self, edit section: [u8], damage: Damage) {
   spec end = start + (old section).size
   claim @input.name == old @input.name
   claim @input.position() == if succeeds { end + checksum_size } else { start }
+  claim if succeeds { @has_digested(old self, section) }
   claim every file: List<u8> {
     if succeeds and io.holds(@input.name, file) and (old self).follows(file) {
       has_section(file, start, section.size) and section == file[start..end] and @follows(file)
@@ -389,5 +487,12 @@ fn SectionReader.read(edit self, edit section: [u8], damage: Damage) {
   section.copy_from(@input.buffered()[..section.size])
   @checksum = crc.crc32c(@checksum, section)
   if @input.buffered().load_le32(section.size) != @checksum { fail damage }
+  if @digest is some(digest) { @digest = next_digest(digest, section) }
   @input.skip(section.size + checksum_size)
+}
+
+fn SectionReader.check_digest(edit self) {
+  digest = @digest else return
+  if @input.fill(digest_size) < digest_size { fail Damage.too_short }
+  if @input.buffered().load_le64(0) != digest { fail Damage.bad_digest }
 }

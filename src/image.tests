@@ -1,9 +1,11 @@
+import codec
 import sim
 import siphash
 import system { FakeDisk }
 import tasks
 import xxh
 import ./memory { max_frames }
+import ./samples { Release }
 
 with Fs, Disk, FileInfo, FileControl = FakeDisk.new()
 
@@ -30,40 +32,50 @@ fn pages_in(bytes: [u8]) -> List<Page> {
 }
 
 // Returns an image with right checksums, whatever its header and one-word bitmaps say.
-fn forged(frame_count: u64, words: [u64]) -> List<u8> {
-  magic = if words.size == 1 { "HIBSHUF1" } else { "HIBSHUF2" }
-  var bytes = List<u8>(), written = Written {}
+fn forged(release: Release, frame_count: u64, words: [u64]) -> List<u8> {
+  magic = match release {
+    :earlier => if words.size == 1 { "HIBSHUF1" } else { "HIBSHUF2" }
+    :current => if words.size == 1 { "HIBSHUF3" } else { "HIBSHUF4" }
+  }
+
+  var bytes = List<u8>(), written = SectionWriter {}
   written.add_section(concat([magic, frame_count.le_bytes()]), piece => bytes.extend(piece))
   for word in words {
     written.add_section(word.le_bytes(), piece => bytes.extend(piece))
   }
 
+  if release is :current { _ = written.finish(piece => bytes.extend(piece)) }
   bytes
 }
 
 test "the format, worked by hand" {
-  bytes = encoded(10, [1, 9])
-  expect bytes.size == 20 + 12 + 2 * 4100
-  expect bytes.starts_with("HIBSHUF1") and bytes[8..16] == [10, 0, 0, 0, 0, 0, 0, 0]
+  // These came from other implementations of CRC-32C and SipHash.
+  release = each(Release.all)
+  (magic, checksums, digest) = match release {
+    :earlier => ("HIBSHUF1", [0xd99d_fffe, 0x2f0e_181c, 0xcdc2_fe48, 0x64eb_0942], "")
+    :current =>
+      ("HIBSHUF3", [0x340c_259f, 0x90c7_a0a2, 0x9630_bc61, 0x735a_6748], "27360b47a9802848")
+  }
+
+  bytes = release.image(encoded(10, [1, 9]))
+  expect bytes.starts_with(magic) and bytes[8..16] == [10, 0, 0, 0, 0, 0, 0, 0]
   expect bytes[20..28] == [0b10, 0b10, 0, 0, 0, 0, 0, 0]
   expect bytes[32..4128] == sample_page(1) and bytes[4132..8228] == sample_page(9)
-
-  // These came from another implementation of CRC-32C.
-  expect [16, 28, 4128, 8228].map(at => Int(bytes.load_le32(at)))
-    == [0xd99d_fffe, 0x2f0e_181c, 0xcdc2_fe48, 0x64eb_0942]
+  expect [16, 28, 4128, 8228].map(at => Int(bytes.load_le32(at))) == checksums
+  expect codec.hex(bytes[20 + 12 + 2 * 4100..]) == digest
 }
 
 test "an image reads back" (frames: List<u8>, unsaved_above: u8) {
   saved = BitSet.of(frames.map(frame => Size(frame))).list()
   frame_count = (saved.last() else 0) + 1 + unsaved_above
-  bytes = encoded(frame_count, saved)
+  bytes = each(Release.all).image(encoded(frame_count, saved))
   image = opened(bytes)
   expect image.layout.frame_count == frame_count and image.layout.saved.list() == saved
   expect pages_in(bytes) == saved.map(frame => sample_page(frame))
 }
 
 test "a flipped bit is found in any byte" {
-  good = encoded(10, [4])
+  good = each(Release.all).image(encoded(10, [4]))
   for at in 0..good.size {
     var bytes = copy good
     bytes[at] ^= u8(1) << (at % 8)
@@ -71,7 +83,8 @@ test "a flipped bit is found in any byte" {
       0..=7 => :not_an_image
       8..=19 => :bad_header
       20..=31 => :bad_bitmap
-      else => :bad_page
+      32..=4131 => :bad_page
+      else => :bad_digest
     }
 
     found: Damage? = {
@@ -86,8 +99,13 @@ test "a flipped bit is found in any byte" {
 }
 
 test "pages that changed places are found" {
-  good = encoded(10, [1, 9])
-  expect pages_in(concat([good[..32], good[4132..], good[32..4132]])) fails Damage.bad_page
+  good = each(Release.all).image(encoded(10, [1, 9]))
+  expect pages_in(concat([
+    good[..32],
+    good[4132..8232],
+    good[32..4132],
+    good[8232..],
+  ])) fails Damage.bad_page
 }
 
 test "a page that's left from an older image is found" {
@@ -97,7 +115,22 @@ test "a page that's left from an older image is found" {
     _ => zero_page,
     piece => older.extend(piece),
   )
-  expect pages_in(concat([encoded(10, [1, 9])[..4132], older[4132..]])) fails Damage.bad_page
+  release = each(Release.all)
+  torn = concat([release.image(encoded(10, [1, 9]))[..4132], release.image(older)[4132..]])
+  expect pages_in(torn) fails Damage.bad_page
+}
+
+test "a copy that stops part way over another release's image is refused" {
+  (current, at) = (encoded(10, [1, 9]), each(8, 20, 32, 4132, 8232))
+  earlier = Release.earlier.image(current)
+  expect not is_accepted(concat([current[..at], earlier[at..]]))
+  expect not is_accepted(concat([earlier[..at], current[at..]]))
+}
+
+test "the digest of an image with no pages is checked as it's opened" {
+  var bytes = encoded(10, [])
+  bytes[each(32..40)] ^= 1
+  expect opened(bytes) fails Damage.bad_digest
 }
 
 test "asking for a page out of turn panics, and never gives another frame's" {
@@ -110,16 +143,21 @@ test "asking for a page out of turn panics, and never gives another frame's" {
 }
 
 test "a wrong size is found before any page is read" {
-  good = encoded(10, [1, 9])
-  expect opened(good[..each(8, 19, 20, 31, 32, 4132, 8231)]) fails Damage.too_short
-  expect opened(good + [0]) fails Damage.too_long
+  good = each(Release.all).image(encoded(10, [1, 9]))
+  expect opened(
+    good[..each(8, 19, 20, 31, 32, 4132, 8231, good.size - 8, good.size - 1)]
+  ) fails Damage.too_short
+  expect opened(good + List.filled(each(1, 8), u8(0))) fails Damage.too_long
   expect opened([]) fails Damage.not_an_image
 }
 
 test "impossible numbers are refused even with right checksums" {
-  expect opened(forged(each(0, max_frames + 1, u64.max_value()), [0])) fails Damage.bad_header
-  expect opened(forged(max_frames, [0])) fails Damage.too_short
-  expect opened(forged(10, [1 << 10])) fails Damage.bad_bitmap
+  release = each(Release.all)
+  expect opened(forged(release, each(0, max_frames + 1, u64.max_value()), [
+    0,
+  ])) fails Damage.bad_header
+  expect opened(forged(release, max_frames, [0])) fails Damage.too_short
+  expect opened(forged(release, 10, [1 << 10])) fails Damage.bad_bitmap
 }
 
 fn encoded_with_off_limits() -> List<u8> {
@@ -131,15 +169,23 @@ fn encoded_with_off_limits() -> List<u8> {
 }
 
 test "the format with three bitmaps, worked by hand" {
-  bytes = encoded_with_off_limits()
-  expect bytes.size == 20 + 3 * 12 + 4100
-  expect bytes.starts_with("HIBSHUF2") and bytes[8..16] == [10, 0, 0, 0, 0, 0, 0, 0]
+  // These came from other implementations of CRC-32C and SipHash.
+  release = each(Release.all)
+  (magic, checksums, digest) = match release {
+    :earlier => ("HIBSHUF2", [0xc032_f3d7, 0x1f25_256d, 0xe2b2_8747, 0x57d9_a02d, 0x758d_f0ad], "")
+    :current => (
+      "HIBSHUF4",
+      [0xf36c_eb85, 0xda93_9a5e, 0x0608_3e09, 0x8ea3_2c3e, 0x9974_d9d6],
+      "c99ced011a97cc44",
+    )
+  }
+
+  bytes = release.image(encoded_with_off_limits())
+  expect bytes.starts_with(magic) and bytes[8..16] == [10, 0, 0, 0, 0, 0, 0, 0]
   expect [20, 32, 44].map(at => bytes.load_le64(at)) == [0b10, 0b10_0000_0001, 0b1100]
   expect bytes[56..4152] == sample_page(1)
-
-  // These came from another implementation of CRC-32C.
-  expect [16, 28, 40, 52, 4152].map(at => Int(bytes.load_le32(at)))
-    == [0xc032_f3d7, 0x1f25_256d, 0xe2b2_8747, 0x57d9_a02d, 0x758d_f0ad]
+  expect [16, 28, 40, 52, 4152].map(at => Int(bytes.load_le32(at))) == checksums
+  expect codec.hex(bytes[20 + 3 * 12 + 4100..]) == digest
 
   off_limits = opened(bytes).layout.off_limits else panic("the image should have three bitmaps")
   expect off_limits.reserved.list() == [0, 9] and off_limits.holes.list() == [2, 3]
@@ -148,7 +194,7 @@ test "the format with three bitmaps, worked by hand" {
 
 test "damage to any of three bitmaps is found before a page is read" {
   at = each(20..56)
-  var bytes = encoded_with_off_limits()
+  var bytes = each(Release.all).image(encoded_with_off_limits())
   expect opened(bytes[..at]) fails Damage.too_short
   expect opened(bytes + [0]) fails Damage.too_long
   bytes[at] ^= u8(1) << (at % 8)
@@ -156,9 +202,10 @@ test "damage to any of three bitmaps is found before a page is read" {
 }
 
 test "a frame in two bitmaps, or past the last, is refused even with right checksums" {
-  expect opened(forged(10, each([4, 4, 0], [4, 0, 4], [0, 4, 4]))) fails Damage.overlap
-  expect opened(forged(10, each([0, 1 << 10, 0], [0, 0, 1 << 10]))) fails Damage.bad_bitmap
-  expect opened(forged(max_frames, [0, 0, 1])) fails Damage.too_short
+  release = each(Release.all)
+  expect opened(forged(release, 10, each([4, 4, 0], [4, 0, 4], [0, 4, 4]))) fails Damage.overlap
+  expect opened(forged(release, 10, each([0, 1 << 10, 0], [0, 0, 1 << 10]))) fails Damage.bad_bitmap
+  expect opened(forged(release, max_frames, [0, 0, 1])) fails Damage.too_short
 }
 
 type Check = crc32c | crc32 | crc64 | xxh64 | siphash

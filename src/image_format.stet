@@ -3,17 +3,25 @@
 //
 // An image is a series of sections, and its numbers are little-endian:
 //
-//   header   the 8 bytes "HIBSHUF1", and the laptop's number of frames in 8 more
+//   header   the 8 bytes "HIBSHUF3", and the laptop's number of frames in 8 more
 //   bitmap   a bit for each frame, lowest first, that's set if it was saved, in whole 64-bit words
 //   pages    a section of 4,096 bytes for each saved frame, lowest first
 //
-// If the laptop has reserved frames or holes, the header starts with "HIBSHUF2", and two more
+// If the laptop has reserved frames or holes, the header starts with "HIBSHUF4", and two more
 // bitmaps follow the first: the reserved frames, and then the holes. No frame is in two bitmaps.
 //
-// Each section is followed by the 4-byte CRC-32C of all the sections so far. So damage is found
-// before the section is used, and so is a page that's out of place or left from an older image.
+// Each section is followed by the 4-byte CRC-32C of all the sections so far, so a changed byte is
+// always found before the section is used. But that can't tell apart two pages that differ only in
+// records that end with their own CRC-32C.
+//
+// So the image ends with an 8-byte digest, which finds a page that's out of place or from another
+// image. It starts as 0, and each section in turn replaces it with the SipHash-1-3, under a key of
+// zeros, of the digest's 8 bytes and then the section's.
+//
+// Earlier releases wrote "HIBSHUF1" for one bitmap and "HIBSHUF2" for three, and no digest.
 import bitset { BitSet }
 import crc
+import siphash
 import ./bitmaps { count_below }
 import ./layout { Layout }
 import ./memory { Frame, FrameCount }
@@ -34,10 +42,14 @@ pub spec fn has_section(file: [u8], at: Int, size: Int) -> Bool {
       == crc.crc32c_of(checksum_before(file, at), file[at..at + size])
 }
 
+// True if the header says that the image ends with a digest.
+pub spec fn needs_digest(file: [u8]) -> Bool { file.size >= 8 and file[7] is '3' | '4' }
+
 pub spec fn has_header(file: [u8], frame_count: FrameCount, has_off_limits: Bool) -> Bool {
   opaque
   has_section(file, 0, 16)
-    and file[..8] == (if has_off_limits { "HIBSHUF2" } else { "HIBSHUF1" })
+    and file[..7] == "HIBSHUF"
+    and (if has_off_limits { file[7] is '2' | '4' } else { file[7] is '1' | '3' })
     and file.load_le64(8) == frame_count
 }
 
@@ -91,12 +103,52 @@ pub spec fn starts_image(file: [u8], layout: Layout, page_count: Int) -> Bool {
     and every index in 0..page_count { has_section(file, offset_after(layout, index), 4096) }
 }
 
+pub spec fn digest_with(digest: u64, section: [u8]) -> u64 {
+  opaque
+  siphash.siphash_with_prefix_spec([u8(0); 16], digest, section, 1, 3)
+}
+
+// The bytes at this offset, or none of them if the file is too short.
+pub spec fn section_at(file: [u8], at: Int, size: Int) -> [u8] {
+  if 0 <= at <= at + size <= file.size { file[at..at + size] } else { [] }
+}
+
+// The digest of the header and this many bitmaps.
+pub spec fn digest_of_start(file: [u8], frame_count: FrameCount, bitmap_count: Int) -> u64 {
+  if bitmap_count <= 0 { return digest_with(0, section_at(file, 0, 16)) }
+  digest_with(
+    digest_of_start(file, frame_count, bitmap_count - 1),
+    section_at(file, bitmap_offset(frame_count, bitmap_count - 1), bitmap_bytes(frame_count)),
+  )
+}
+
+// The digest of the header, the bitmaps and this many pages.
+pub spec fn digest_after(file: [u8], layout: Layout, page_count: Int) -> u64 {
+  if page_count <= 0 {
+    return digest_of_start(file, layout.frame_count, if layout.off_limits is none { 1 } else { 3 })
+  }
+
+  digest_with(
+    digest_after(file, layout, page_count - 1),
+    section_at(file, offset_after(layout, page_count - 1), 4096),
+  )
+}
+
+// True if the file has room for just the saved frames' pages, and any digest that it needs.
+pub spec fn has_right_size(file: [u8], layout: Layout) -> Bool {
+  end = offset_after(layout, count_below(layout.saved, layout.frame_count))
+  file.size == if needs_digest(file) { end + 8 } else { end }
+}
+
 // True if the file is an undamaged image with this layout, a page for each saved frame and no more.
 pub spec fn is_image(file: [u8], layout: Layout) -> Bool {
   page_count = count_below(layout.saved, layout.frame_count)
   layout.is_sound()
     and starts_image(file, layout, page_count)
-    and file.size == offset_after(layout, page_count)
+    and has_right_size(file, layout)
+    and if needs_digest(file) {
+      file.load_le64(file.size - 8) == digest_after(file, layout, page_count)
+    }
 }
 
 pub spec fn is_undamaged(file: [u8]) -> Bool {

@@ -295,9 +295,7 @@ fn wake_from(image_path: Path, waking: Waking, verbose: Bool, clear: Bool) -> Wo
     image_format.bitmaps_agree(file, source.layout, layout)
   }
 
-  // Hibernating again has to give the same image.
-  again = image.write(source.layout, frame => memory.page(frame), _ => {})
-  if again.checksum != source.checksum() { restored_pages_differ() }
+  if not source.matches(frame => memory.page(frame)) { restored_pages_differ() }
   Woken { memory, cleared }
 }
 

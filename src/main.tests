@@ -6,7 +6,7 @@ import server/scenarios {
 import sim
 import ./layout { Layout }
 import ./off_limits { OffLimits }
-import ./samples { Role }
+import ./samples { Release, Role }
 
 const sample_map = "0-3 used\n4-9 reloadable\n10-11 used\n12-15 free\n"
 
@@ -51,12 +51,12 @@ test "an image has the used pages and no others" with scenarios {
         free                              4 pages      16 KiB
       Left out                           10 pages      40 KiB
       Saved                               6 pages      24 KiB
-      The image takes 24,632 bytes, of which 8 are its bitmap.
+      The image takes 24,640 bytes, of which 8 are its bitmap.
 
       """
 
     (saved, ram) = (bytes_of("image"), bytes_of("ram"))
-    expect saved.size == 24_632
+    expect saved.size == 24_640
     for index, frame in [0, 1, 2, 3, 10, 11] {
       expect saved[32 + index * 4100..][..4096] == ram[frame * 4096..][..4096]
     }
@@ -348,9 +348,9 @@ test "an image whose two extra bitmaps are empty is restored" with scenarios {
   layout = Layout { frame_count: 8, saved: BitSet.of([0]), off_limits: OffLimits {} }
   var bytes = List<u8>()
   _ = image.write(layout, _ => [7; 4096], piece => bytes.extend(piece))
-  expect bytes.starts_with("HIBSHUF2")
+  expect bytes.starts_with("HIBSHUF4")
   scenarios.run(main, autostart: false, () => {
-    write_file("image", bytes)
+    write_file("image", each(Release.all).image(bytes))
     expect run_command("restore image --loader 0 -o woken").exit_code == 0
     expect bytes_of("woken")[..4096].all(byte => byte == 7)
   })
@@ -409,13 +409,13 @@ test "filling and saving count reserved frames as memory, but not holes" with sc
     saved = """
       Left out                           18 pages      72 KiB
       Saved                              22 pages      88 KiB
-      The image takes 90,256 bytes, of which 24 are its bitmaps.
+      The image takes 90,264 bytes, of which 24 are its bitmaps.
 
       """
 
     expect run_command("fill map -o ram") == CommandResult { stdout: filled }
     expect run_command("save map ram -o image") == CommandResult { stdout: filled + saved }
-    expect bytes_of("image").size == 90_256
+    expect bytes_of("image").size == 90_264
   })
 }
 
@@ -564,7 +564,7 @@ test "the laptop that's to be cleared leaves out 17 pages" with scenarios {
     saved = """
       Left out                           17 pages      68 KiB
       Saved                              23 pages      92 KiB
-      The image takes 94,332 bytes, of which 8 are its bitmap.
+      The image takes 94,340 bytes, of which 8 are its bitmap.
 
       """
 
@@ -741,7 +741,7 @@ test "there's no Cleared row if the dump can't be written, or a page is damaged"
     expect unwritten.stdout == run_command("plan image --loader 0").stdout
 
     var damaged = bytes_of("image")
-    damaged[damaged.size - 5] ^= 1
+    damaged[damaged.size - 13] ^= 1
     write_file("image", damaged)
     refusal = run_command("restore image --loader 0 --clear -o woken")
     expect refusal.exit_code == 3 and refusal == run_command("restore image --loader 0 -o woken")
@@ -882,5 +882,99 @@ test "a torn or shuffled image is refused, though its pages carry their own CRC"
     expect planned.exit_code == 0
     expect refusal.exit_code == 3 and refusal.stdout == planned.stdout
     expect read_file_bytes("woken") is none
+  })
+}
+
+test "an earlier release's image plans and restores as a new one does" with scenarios {
+  with_image_of(each(clearing_map, firmware_map), () => {
+    write_file("earlier", Release.earlier.image(bytes_of("image")))
+    for command in ["plan", "restore -o woken", "restore --clear -o woken"] {
+      (current, woken) = (run_command("{command} image -l 5-8 -v"), read_file_bytes("woken"))
+      expect current.exit_code == 0 and run_command("{command} earlier -l 5-8 -v") == current
+      expect read_file_bytes("woken") == woken
+    }
+  })
+}
+
+test "an image that an earlier release saved is restored" with scenarios {
+  page = "page 12 ".pad_end(4096, '.')
+  header = concat(["HIBSHUF1", u64(1035).le_bytes(), "\u{8}GA5"])
+  bitmap = concat([[u8(8)], List.filled(135, u8(0)), "!rHA"])
+  scenarios.run(main, autostart: false, () => {
+    write_file("image", concat([header, bitmap, page, "$M\u{12}X"]))
+    expect run_command("restore image --loader 3 -v -o woken") == CommandResult {
+      stdout: """
+        Memory                          1,035 pages     4.0 MiB
+        Loader                              1 page        4 KiB
+        Saved                               1 page        4 KiB
+          straight home                     0 pages       0 KiB
+          extra copies                      1 page        4 KiB
+        Spare memory needed                 6 pages      24 KiB
+          waiting pages                     1 page        4 KiB
+          copy list                         1 page        4 KiB
+          page tables                       3 pages      12 KiB
+          copy code                         1 page        4 KiB
+        Spare memory available          1,034 pages     4.0 MiB
+        Each bitmap takes 136 bytes.
+        Copy code:   0
+        Page tables: 1-2,4
+        Copy list:   5
+        Final copy, from waiting frames to homes:
+          6 -> 3
+        Restored. Every saved page is in its original frame, and the checksum matches.
+
+        """,
+    }
+
+    expect page_of(bytes_of("woken"), 3) == page.bytes
+  })
+}
+
+test "CR LF is accepted, and so are leading zeros in a map or in hex" with scenarios {
+  map = "000-015 used # kernel\r\n016-047 free\r\n048-055 used\r\n056-063 reloadable\r\n"
+  with_image_of(map, () => {
+    filled = """
+      Memory                             64 pages     256 KiB
+        used                             24 pages      96 KiB
+        reloadable                        8 pages      32 KiB
+        free                             32 pages     128 KiB
+
+      """
+    saved = """
+      Left out                           40 pages     160 KiB
+      Saved                              24 pages      96 KiB
+      The image takes 98,440 bytes, of which 8 are its bitmap.
+
+      """
+
+    expect run_command("fill map -o ram") == CommandResult { stdout: filled }
+    expect run_command("save map ram -o image") == CommandResult { stdout: filled + saved }
+    restored = run_command("restore image --loader 0,0x0002-0x0003,50 --reserved 0x010,20 -v")
+    expect restored == CommandResult {
+      stdout: """
+        Memory                             64 pages     256 KiB
+          reserved                          2 pages       8 KiB
+        Loader                              4 pages      16 KiB
+        Saved                              24 pages      96 KiB
+          straight home                    20 pages      80 KiB
+          extra copies                      4 pages      16 KiB
+        Spare memory needed                 9 pages      36 KiB
+          waiting pages                     4 pages      16 KiB
+          copy list                         1 page        4 KiB
+          page tables                       3 pages      12 KiB
+          copy code                         1 page        4 KiB
+        Spare memory available             38 pages     152 KiB
+        Each bitmap takes 8 bytes.
+        Copy code:   17
+        Page tables: 18-19,21
+        Copy list:   22
+        Final copy, from waiting frames to homes:
+          23 -> 0
+          24-25 -> 2-3
+          26 -> 50
+        Restored. Every saved page is in its original frame, and the checksum matches.
+
+        """,
+    }
   })
 }
