@@ -6,9 +6,9 @@ import siphash
 import system
 import ./bitmaps { count_below, count_grows, is_below }
 import ./image_format {
-  checksum_before, digest_after, digest_of_start, digest_with, has_bitmap, has_header, has_page,
-  has_right_size, has_section, is_bitmap_of, is_image, is_undamaged, needs_digest, offset_after,
-  section_at, starts_image,
+  bitmap_offset, checksum_before, digest_after, digest_of_start, digest_with, has_bitmap,
+  has_header, has_page, has_right_size, has_section, is_bitmap_of, is_image, is_undamaged,
+  needs_digest, offset_after, section_at, starts_image,
 }
 import ./layout { Layout }
 import ./memory { Frame, FrameCount, Page, PageCount, fetch, page_size, zero_page }
@@ -111,11 +111,16 @@ pub fn write<E>(
     prove count_below(layout.saved, frame + 1) == page_count + 1
     written.add_section(fetch(frame, read_page), add)
     proof image_format.growing_keeps_image(before, written.bytes, layout, page_count)
+    proof image_format.growing_keeps_digest(before, written.bytes, layout, page_count)
     next = frame + 1
   }
 
   proof count_grows(layout.saved, next, layout.frame_count)
-  written.finish(add)
+  whole = written.finish(add)
+  spec saved_count = count_below(layout.saved, layout.frame_count)
+  proof image_format.growing_keeps_image(written.bytes, whole.bytes, layout, saved_count)
+  proof image_format.growing_keeps_digest(written.bytes, whole.bytes, layout, saved_count)
+  whole
 }
 
 fn write_start<E>(layout: Layout, add: fn([u8]) fails E) -> SectionWriter {
@@ -132,10 +137,10 @@ fn write_start<E>(layout: Layout, add: fn([u8]) fails E) -> SectionWriter {
   var written = SectionWriter {}
   written.add_section(concat([magic_prefix, version, u64(layout.frame_count).le_bytes()]), add)
   spec header = written.bytes
-  written.add_section(encode_bitmap(layout.frame_count, layout.saved), add)
+  written.add_bitmap(layout.frame_count, layout.saved, proof_only(0), add)
   if layout.off_limits is some(off_limits) {
-    written.add_section(encode_bitmap(layout.frame_count, off_limits.reserved), add)
-    written.add_section(encode_bitmap(layout.frame_count, off_limits.holes), add)
+    written.add_bitmap(layout.frame_count, off_limits.reserved, proof_only(1), add)
+    written.add_bitmap(layout.frame_count, off_limits.holes, proof_only(2), add)
   }
 
   proof image_format.growing_keeps_header(
@@ -145,6 +150,29 @@ fn write_start<E>(layout: Layout, add: fn([u8]) fails E) -> SectionWriter {
     layout.off_limits is not none,
   )
   written
+}
+
+// `count` is how many bitmaps have been written already.
+fn SectionWriter.add_bitmap<E>(
+  edit self,
+  frame_count: FrameCount,
+  frames: BitSet,
+  count: ProofOnly<Int>,
+  add: fn([u8]) fails E,
+) {
+  proved require is_below(frames, frame_count)
+  proved require 0 <= count < 3 and @bytes.size == bitmap_offset(frame_count, count)
+  proved require @digest == digest_of_start(@bytes, frame_count, count)
+  claim if succeeds { @digest == digest_of_start(@bytes, frame_count, count + 1) }
+  claim if succeeds {
+    (old @bytes).is_prefix_of(@bytes)
+      and @bytes.size == bitmap_offset(frame_count, count + 1)
+      and has_bitmap(@bytes, bitmap_offset(frame_count, count), frame_count, frames)
+  }
+
+  spec before = @bytes
+  @add_section(encode_bitmap(frame_count, frames), add)
+  proof image_format.growing_keeps_digest_of_start(before, @bytes, frame_count, count)
 }
 
 fn encode_bitmap(frame_count: FrameCount, frames: BitSet) -> List<u8> {
@@ -414,11 +442,15 @@ fn SectionReader.read_header(edit self) -> Header {
   _ = @input.fill(magic_size)
   version = @input.buffered().strip_prefix(magic_prefix)?.first() else fail Damage.not_an_image
   if version is not '1'..='4' { fail Damage.not_an_image }
-  if version is '3' | '4' { @digest = 0 }
+  @digest = if version is '3' | '4' { 0 } else { none }
 
   var header = [u8(0); header_size]
   @read(edit header, :bad_header)
   frame_count = FrameCount.of(header.load_le64(magic_size)) else fail Damage.bad_header
+  prove every file: List<u8> {
+    if io.holds(@input.name, file) { header == file[..16] and file[7] == version }
+  }
+
   Header { frame_count, has_off_limits: version is '2' | '4' }
 }
 

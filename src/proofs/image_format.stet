@@ -16,6 +16,32 @@ pub proof fn growing_keeps_header(
   claim has_header(longer, frame_count, has_off_limits)
 }
 
+pub proof fn growing_keeps_digest(file: [u8], longer: [u8], layout: Layout, page_count: Int) {
+  require file.is_prefix_of(longer), 0 <= page_count, offset_after(layout, page_count) <= file.size
+  claim digest_after(longer, layout, page_count) == digest_after(file, layout, page_count)
+
+  if page_count > 0 {
+    growing_keeps_digest(file, longer, layout, page_count - 1)
+  } else {
+    bitmap_count = if layout.off_limits is none { 1 } else { 3 }
+    growing_keeps_digest_of_start(file, longer, layout.frame_count, bitmap_count)
+  }
+}
+
+pub proof fn growing_keeps_digest_of_start(
+  file: [u8],
+  longer: [u8],
+  frame_count: FrameCount,
+  count: Int,
+) {
+  require file.is_prefix_of(longer), 0 <= count <= 3, bitmap_offset(frame_count, count) <= file.size
+  claim digest_of_start(longer, frame_count, count) == digest_of_start(file, frame_count, count)
+
+  if count > 0 {
+    growing_keeps_digest_of_start(file, longer, frame_count, count - 1)
+  }
+}
+
 // A header and a bitmap can only be read in one way, so an undamaged file goes on as they say.
 pub proof fn bitmap_is_unambiguous(file: [u8], layout: Layout) {
   require is_undamaged(file), starts_image(file, layout, 0)
@@ -57,9 +83,28 @@ pub proof fn changed_byte_is_damage(file: [u8], layout: Layout, at: Size, byte: 
     return
   }
 
-  index = (at - offset_after(layout, 0)) / 4100
-  change_spoils_its_section(file, at, byte, offset_after(layout, index), 4096)
+  if at < offset_after(layout, count_below(layout.saved, layout.frame_count)) {
+    index = (at - offset_after(layout, 0)) / 4100
+    change_spoils_its_section(file, at, byte, offset_after(layout, index), 4096)
+  } else {
+    change_spoils_the_digest(file, layout, at, byte)
+  }
+
   if is_undamaged(changed) { bitmap_is_unambiguous(changed, layout) }
+}
+
+proof fn change_spoils_the_digest(file: [u8], layout: Layout, at: Int, byte: u8) {
+  require is_image(file, layout),
+    needs_digest(file),
+    file.size - 8 <= at < file.size,
+    byte != file[at]
+  claim not is_image(file.with_item_at(at, byte), layout)
+
+  (changed, end) = (file.with_item_at(at, byte), file.size - 8)
+  page_count = count_below(layout.saved, layout.frame_count)
+  growing_keeps_digest(file[..end], file, layout, page_count)
+  growing_keeps_digest(file[..end], changed, layout, page_count)
+  prove changed.load_le64(end) != file.load_le64(end)
 }
 
 proof fn change_spoils_its_section(file: [u8], at: Int, byte: u8, start: Int, size: Int) {
