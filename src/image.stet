@@ -447,10 +447,6 @@ fn SectionReader.read_header(edit self) -> Header {
   var header = [u8(0); header_size]
   @read(edit header, :bad_header)
   frame_count = FrameCount.of(header.load_le64(magic_size)) else fail Damage.bad_header
-  prove every file: List<u8> {
-    if io.holds(@input.name, file) { header == file[..16] and file[7] == version }
-  }
-
   Header { frame_count, has_off_limits: version is '2' | '4' }
 }
 

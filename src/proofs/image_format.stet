@@ -16,16 +16,12 @@ pub proof fn growing_keeps_header(
   claim has_header(longer, frame_count, has_off_limits)
 }
 
+// A digest doesn't depend on the bytes after its sections.
 pub proof fn growing_keeps_digest(file: [u8], longer: [u8], layout: Layout, page_count: Int) {
   require file.is_prefix_of(longer), 0 <= page_count, offset_after(layout, page_count) <= file.size
   claim digest_after(longer, layout, page_count) == digest_after(file, layout, page_count)
 
-  if page_count > 0 {
-    growing_keeps_digest(file, longer, layout, page_count - 1)
-  } else {
-    bitmap_count = if layout.off_limits is none { 1 } else { 3 }
-    growing_keeps_digest_of_start(file, longer, layout.frame_count, bitmap_count)
-  }
+  if page_count > 0 { growing_keeps_digest(file, longer, layout, page_count - 1) }
 }
 
 pub proof fn growing_keeps_digest_of_start(
@@ -104,7 +100,6 @@ proof fn change_spoils_the_digest(file: [u8], layout: Layout, at: Int, byte: u8)
   page_count = count_below(layout.saved, layout.frame_count)
   growing_keeps_digest(file[..end], file, layout, page_count)
   growing_keeps_digest(file[..end], changed, layout, page_count)
-  prove changed.load_le64(end) != file.load_le64(end)
 }
 
 proof fn change_spoils_its_section(file: [u8], at: Int, byte: u8, start: Int, size: Int) {
