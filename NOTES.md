@@ -1,7 +1,7 @@
 # Notes
 
 ## Open questions
-- **Should `--clear` zero reserved frames and holes too?** Its ticket says "every frame that wasn't saved", but rule 7 forbids writing to those, and the ticket doesn't name that rule. So they keep their 0xee and 0xff, as do the frames of `--reserved`, and `Cleared` doesn't count them. Neither the loader nor the final copy is ever in one.
+None.
 
 ## Rules that must always hold
 1. Every saved page ends up in its original frame, with its original bytes, with or without `--clear`, from a new image or an earlier release's. If the firmware has taken that frame, the image is refused before restoration starts.

@@ -103,6 +103,12 @@ The exit code is 1 if the image can't fit, 2 for a bad argument or a file that c
 4. `--reserved` covers a saved page's home (4).
 5. There are too few safe frames (1).
 
+## Damaged images
+
+Each part of an image has a CRC-32C, and the image ends with an 8-byte digest of all the parts. So `restore` refuses one that's half old and half new, or has pages out of place, whatever the pages hold, barring chance or forgery. It does so before the final copy, and writes no dump. `plan` reads no pages, so it misses such damage.
+
+**Images from earlier releases have no digest.** They begin with `HIBSHUF1` or `HIBSHUF2`, and still plan and restore. Their check catches one changed byte or a changed size. But it can't tell apart pages that differ only in records that end with their own CRC-32C, as ext4 superblocks do. If such an image is torn, or has such pages swapped, it can be restored wrongly, with "the checksum matches".
+
 ## How it works
 
 1. **Plan.** One bitmap has the saved frames, and another the loader's. A page in both is *blocked*, and a frame in neither is *safe*, unless it's in the bitmap of reserved frames or of holes. If any page is blocked, it takes a safe frame for each one, one for each 255 entries of the copy list, one for each page table (three for the first GiB, and about one for each after that) and one for the copy's code.
@@ -110,7 +116,7 @@ The exit code is 1 if the image can't fit, 2 for a bad argument or a file that c
 3. **Final copy.** The code, the list and x86-64 page tables are written to the simulated memory. The copy gets just three registers, and reaches its list and each page through those tables, so overwriting them would crash it. Its code is only a marker that's checked before each move. No instructions are emulated.
 4. **Clear,** if `--clear` is given, whether or not there was a final copy. A cleared frame keeps no page, so this takes no more real memory.
 
-For a 16 GiB laptop with 12 GiB in use and a 1 GiB loader, saving took 12 s, planning 0.01 s, and restoring 8 s, or 31 s with a dump. Restoring needs real memory for the saved pages, the loader and the spare frames (13.2 GiB there), and 8 bytes for each frame. A hole or a reserved frame takes only those 8, which is 2 MiB for each GiB.
+For a 16 GiB laptop with 12 GiB in use and a 1 GiB loader, saving took 16 s, planning 0.01 s, and restoring 16 s, or 29 s with a dump. The digest takes about 0.4 s for each GiB that's saved or restored. Restoring needs real memory for the saved pages, the loader and the spare frames (13.2 GiB there), and 8 bytes for each frame. A hole or a reserved frame takes only those 8, which is 2 MiB for each GiB.
 
 ## What's proved
 
@@ -122,22 +128,22 @@ These hold for any size of laptop, any map, any loader and any `--reserved`. The
 
 | Proved | Where the proof stops | Claims |
 |-|-|-|
-| After `save` and a successful `restore`, every used page is in its original frame with its original bytes, with or without `--clear`. `-o` gets every frame of that memory, in order, after any clearing. | | `hibernate`, `wake_from`, `main.restore` |
-| An image has each used page once, lowest first, and no other page. It records just the map's used frames, reserved frames and holes, and its checksums are right. It has three bitmaps if the map has a reserved frame or a hole, and otherwise one. | | `hibernate`, `image.write`, `MemoryMap.layout` |
+| After `save` and a successful `restore`, every used page is in its original frame with its original bytes, with or without `--clear`. So it is for a good image in an earlier release's format. `-o` gets every frame of that memory, in order, after any clearing. | | `hibernate`, `wake_from`, `main.restore` |
+| An image has each used page once, lowest first, and no other page. It records just the map's used frames, reserved frames and holes, its checksums are right, and it ends with the right digest. It has three bitmaps if the map has a reserved frame or a hole, and otherwise one. | | `hibernate`, `image.write`, `MemoryMap.layout` |
 | The final copy makes one copy for each blocked page, and never overwrites its code, its list, its tables or a waiting page. It has no page fault, and it finishes. | It runs under this program's model of the hardware. That the model is x86-64's is only tested. | `final_copy.run`, `Plan` |
 | The loader's frames are unchanged until the final copy or clearing, and an image is only ever refused before those. | `-o` is written afterward, and can still fail. | `restore.restore`, `wake_from` |
 | Restoration never writes to a reserved frame or a hole, in loading, in the final copy or in clearing. Afterward, the map's holes hold 0xff, and its reserved frames and the rest of `--reserved` hold 0xee. | | `restore.wake`, `restore.restore`, `restore.clear`, `wake_from` |
 | With `--clear`, every frame that isn't saved, reserved or a hole ends up as zeros, and `Cleared` is the number of those frames. So nothing is left of the loader, the waiting copies, or the final copy's code, tables and list. Nothing is cleared without the flag, or if the image is refused. | Only the simulated memory is cleared, and not this program's own memory or the image. That the row is left out without the flag, or after a failure, is only tested. | `restore.clear`, `wake_from`, `main.restore`, `of_success` |
 | A range past the last frame, a loader in a hole or a reserved frame, and a home that the firmware has taken are each refused exactly when that's the first refusal that applies, before any report or restoration. The second names the loader's lowest such frame, and the third just the taken homes, lowest first. | Printing those frames, with neighbors joined into ranges, is only tested. | `Waking.laptop`, `report_and_plan`, `wake_from` |
 | An image is refused for lack of room exactly when there are too few safe frames for its waiting pages and the final copy's list, tables and code. Restoration then never starts. No fewer page tables would do. | That minimum is for tables that map all of memory in 2 MiB pages, with a frame for each table. | `Plan.new`, `wake_from`, `no_fewer_tables_will_do` |
-| `restore` refuses any file that breaks the format or has a wrong checksum, and never calls a good image damaged. That catches any one changed byte, and any image that's cut short or added to. | Wider damage could match a CRC-32C by chance, and a forged image can match it on purpose. `plan` doesn't read the pages, so it misses damage in those. | `wake_from`, `changed_byte_is_damage`, `changed_size_is_damage` |
+| `restore` refuses any file that breaks the format or has a wrong checksum or digest, and never calls a good image damaged, old or new. That catches any one changed byte, and any image that's cut short or added to. | That a tear or a page out of place changes the digest is only tested. Wider damage could match by chance, and a forged image can match on purpose. An earlier release's image [can hide more](#damaged-images). `plan` doesn't read the pages, so it misses damage in those. | `wake_from`, `changed_byte_is_damage`, `changed_size_is_damage` |
 | The report's extra copies, and its spare memory needed, part by part, are those of the plan. Its spare memory available is the number of safe frames, and its other counts are those of the bitmaps. A refusal for lack of room has the same totals, needed and available. | It's about the counts of pages that `plan` and `restore` print. The sizes in bytes and the frames that `-v` lists are only tested. | `of_cost`, `Plan`, `Plan.new`, `report_and_plan` |
-| A map that's accepted lists each frame once, with no line ignored, and isn't all holes. The planner's bitmaps have just the frames of the image, of `--loader` and of `--reserved`, and a hole stays a hole. A range in decimal or hex means the frames that it names. | Capital hex digits, leading zeros and a range that mixes the two bases aren't covered. Dropping comments, splitting a line into words, refusing a malformed range, and accepting every valid map and list of ranges are only tested. | `memory_map.parse`, `ranges.stet` |
+| A map that's accepted lists each frame once, with no line ignored and no lone CR, and isn't all holes. The planner's bitmaps have just the frames of the image, of `--loader` and of `--reserved`, and a hole stays a hole. A range in decimal or hex means the frames that it names. | Capital hex digits, leading zeros and a range that mixes the two bases aren't covered. Dropping comments, splitting a line into words, naming a map's first bad line, refusing a malformed range or a leading zero, and accepting every valid map and list of ranges are only tested. | `memory_map.parse`, `ranges.stet` |
 | A dump is refused for its size exactly when that isn't the map's. | | `dump.open` |
 | No argument, map, dump or image makes a command panic, whatever its bytes. | It leaves out the last checksum test, below. | `main` |
 
-**Checked at run time:** after the final copy and any clearing, the pages in their frames have to match the image's checksum again, or the program panics.
+**Checked at run time:** after the final copy and any clearing, the pages in their frames have to match the image's CRC-32C again, or the program panics.
 
-**Also only tested:** `fill`, passing the command line's values to each command, what `save` prints, messages and exit codes, refusing pipes, a repeated option, a dump that changes while it's saved and an `--out` that names an input, and keeping the old file if `save` or `restore` is interrupted.
+**Also only tested:** `fill`, passing the command line's values to each command, what `save` prints, messages and exit codes, refusing pipes, a repeated option, a dump that changes while it's saved and an `--out` that names an input, keeping the old file if `save` or `restore` is interrupted, and removing killed runs' hidden files without harming another file or run.
 
 **Only measured:** time and real memory, including that clearing takes no more real memory, and that the bytes of reserved frames and holes take none.
