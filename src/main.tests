@@ -1,127 +1,65 @@
+// Tests of the command line, and the maps and helpers that the tests in end_to_end/ share.
 import bitset { BitSet }
 import crc
-import server/scenarios {
-  CommandResult, check_all_or_nothing, check_concurrent, read_file_bytes, run_command, write_file,
-}
-import sim
+import server/scenarios { CommandResult, read_file_bytes, run_command, write_file }
 import ./layout { Layout }
 import ./off_limits { OffLimits }
 import ./samples { Release, Role }
 
-const sample_map = "0-3 used\n4-9 reloadable\n10-11 used\n12-15 free\n"
+pub const sample_map = "0-3 used\n4-9 reloadable\n10-11 used\n12-15 free\n"
+
+pub const firmware_map = """
+  0 reserved
+  1-8 used
+  9-10 free
+  11-14 hole
+  15-16 reloadable
+  17-19 reserved
+  20-27 used
+  28-35 free
+  36-39 hole
+  40-45 used
+  46-47 reserved
+
+  """
+
+pub const clearing_map =
+  "0-7 used\n8-11 free\n12-15 reloadable\n16-23 used\n24-32 free\n33-39 used\n"
+
+// Runs a test on a machine that has the program and these files.
+pub fn with_files(files: [(Str, [u8])], scene: fn()) {
+  scenarios.run(main, autostart: false, files: files, scene)
+}
 
 // Runs a test on a machine that has a map, its laptop's dump and an image of that.
-fn with_image_of(map: Str, scene: fn()) {
-  scenarios.run(main, autostart: false, files: [("map", map)], () => {
+pub fn with_image_of(map: Str, scene: fn()) {
+  with_files([("map", map)], () => {
     expect run_command("fill map -o ram").exit_code == 0
     expect run_command("save map ram -o image").exit_code == 0
     scene()
   })
 }
 
-fn with_image(scene: fn()) { with_image_of(sample_map, scene) }
+pub fn with_image(scene: fn()) { with_image_of(sample_map, scene) }
 
-fn bytes_of(name: Str) -> List<u8> { read_file_bytes(name) else panic("the file should exist") }
+pub fn bytes_of(name: Str) -> List<u8> { read_file_bytes(name) else panic("the file should exist") }
 
-fn page_of(ram: [u8], frame: Int) -> [u8] { ram[frame * 4096..][..4096] }
+pub fn page_of(ram: [u8], frame: Int) -> [u8] { ram[frame * 4096..][..4096] }
 
-fn bad_input(message: Str) -> CommandResult {
+pub fn bad_input(message: Str) -> CommandResult {
   CommandResult { exit_code: 2, stderr: "shuffle: {message}\n" }
 }
 
-fn taken_homes(ranges: Str) -> CommandResult {
+pub fn taken_homes(ranges: Str) -> CommandResult {
   CommandResult { exit_code: 4, stderr: "shuffle: the firmware has taken saved frames: {ranges}\n" }
 }
 
-test "a seed decides a dump's bytes" with scenarios {
-  with_image(() => {
-    expect run_command("fill map -o same --seed 1").exit_code == 0
-    expect run_command("fill map -o other --seed 2").exit_code == 0
-    expect bytes_of("ram").size == 16 * 4096
-    expect bytes_of("same") == bytes_of("ram") and bytes_of("other") != bytes_of("ram")
-  })
-}
-
-test "an image has the used pages and no others" with scenarios {
-  with_image(() => {
-    expect run_command("save map ram -o image").stdout == """
-      Memory                             16 pages      64 KiB
-        used                              6 pages      24 KiB
-        reloadable                        6 pages      24 KiB
-        free                              4 pages      16 KiB
-      Left out                           10 pages      40 KiB
-      Saved                               6 pages      24 KiB
-      The image takes 24,640 bytes, of which 8 are its bitmap.
-
-      """
-
-    (saved, ram) = (bytes_of("image"), bytes_of("ram"))
-    expect saved.size == 24_640
-    for index, frame in [0, 1, 2, 3, 10, 11] {
-      expect saved[32 + index * 4100..][..4096] == ram[frame * 4096..][..4096]
-    }
-  })
-}
-
-test "saving refuses bad input, and writes nothing" with scenarios {
-  with_image(() => {
-    write_file("gap", "0-3 used\n5-15 free")
-    write_file("small", "0 used")
-    expect run_command("save gap ram -o new")
-      == bad_input("map line 2: the range must start at frame 4")
-    expect run_command("save small ram -o new")
-      == bad_input("the dump has 65536 bytes, but the map describes 4096")
-    expect run_command("save map lost -o new") == bad_input("\"lost\": no such file or folder")
-    expect read_file_bytes("new") is none
-    for arguments in ["fill map -o map", "save map ram -o map", "save map ram -o ./ram"] {
-      expect run_command(arguments) == bad_input("--out would overwrite an input")
-    }
-  })
-}
-
-test "whatever fails, the image is the old one or the new one" with scenarios {
-  with_image(() => {
-    write_file("map", "0 used\n1-15 free")
-    check_all_or_nothing("save map ram -o image")
-  })
-}
-
-// Saves the dump, while another program rewrites it in place just before one file operation.
-// Returns none if the command ends before that operation.
-fn save_during_rewrite(operation: Int, rewritten: [u8]) -> CommandResult? {
-  (saved, rewrite) = sim.pause_at_file_operation(
-    operation,
-    1m,
-    () => run_command("save map ram -o image"),
-    _ => write_file("ram", rewritten),
-  )
-  rewrite.map(_ => saved)
-}
-
-test "whenever a dump is rewritten, its image is of one whole dump, or isn't saved" with scenarios {
-  (operation, frame_count) = (each(1..=40), each(12, 16, 20))
-  with_image(() => {
-    (ram, rewritten) = (bytes_of("ram"), List.filled(frame_count * 4096, u8(7)))
-    write_file("rewritten", rewritten)
-    _ = run_command("save map rewritten -o newer")  // This is refused if its size is wrong.
-    whole_images = [read_file_bytes("image"), read_file_bytes("newer")]
-
-    write_file("image", "old")
-    saved = save_during_rewrite(operation, rewritten) else {
-      expect bytes_of("ram") == ram and bytes_of("image") == whole_images[0]
-      return
-    }
-
-    expect operation < 40  // So no operation is left out.
-    if saved.exit_code == 0 {
-      expect whole_images.has(bytes_of("image"))
-    } else {
-      expect saved.exit_code == 2 and bytes_of("image") == "old".bytes
-      if frame_count == 16 {
-        expect saved == bad_input("\"ram\": it has changed since it was read")
-      }
-    }
-  })
+// What --clear should print, given what a small laptop's restoration prints without it.
+pub fn with_cleared_row(plain: CommandResult, pages: Int) -> CommandResult {
+  count = if pages == 1 { "1 page " } else { "{pages} pages" }
+  size = "{4 * pages} KiB"
+  row = "Cleared{count.pad_start(36)}{size.pad_start(12)}\n"
+  CommandResult { stdout: plain.stdout.replace("Restored.", "{row}Restored.") }
 }
 
 test "a plan shows the extra copies, the spare memory and its frames" with scenarios {
@@ -209,14 +147,6 @@ test "every used page comes back, wherever the loader is" with scenarios {
   })
 }
 
-// What --clear should print, given what a small laptop's restoration prints without it.
-fn with_cleared_row(plain: CommandResult, pages: Int) -> CommandResult {
-  count = if pages == 1 { "1 page " } else { "{pages} pages" }
-  size = "{4 * pages} KiB"
-  row = "Cleared{count.pad_start(36)}{size.pad_start(12)}\n"
-  CommandResult { stdout: plain.stdout.replace("Restored.", "{row}Restored.") }
-}
-
 type Roles = List<Role> where it.size <= 80
 
 // This knows that a small laptop's final copy takes five frames besides those of the waiting pages.
@@ -271,13 +201,6 @@ test "any small laptop comes back or is refused, as a plain count says" (
   })
 }
 
-test "whatever fails, a restored dump is the old file or the whole new one" with scenarios {
-  with_image(() => {
-    write_file("woken", "old")
-    check_all_or_nothing("restore image --loader 2-4,10 -o woken")
-  })
-}
-
 test "an image with no pages is restored" with scenarios {
   with_image(() => {
     write_file("map", "0-15 free")
@@ -299,17 +222,6 @@ test "a refused restoration writes nothing, and lack of room is found first" wit
     expect refusal.exit_code == 3
     expect refusal.stderr == "shuffle: can't use the image: one of its pages is damaged\n"
     expect read_file_bytes("woken") is none
-  })
-}
-
-test "a folder is called a folder, and a huge map is refused by its dump's size" with scenarios {
-  with_image(() => {
-    write_file("maps/huge", "0-0x7ffffffff used")
-    expect run_command("save maps/huge ram -o new")
-      == bad_input("the dump has 65536 bytes, but the map describes 140737488355328")
-    for arguments in ["save map maps -o new", "plan maps --loader 0"] {
-      expect run_command(arguments) == bad_input("\"maps\": it's a folder")
-    }
   })
 }
 
@@ -353,69 +265,6 @@ test "an image whose two extra bitmaps are empty is restored" with scenarios {
     write_file("image", each(Release.all).image(bytes))
     expect run_command("restore image --loader 0 -o woken").exit_code == 0
     expect bytes_of("woken")[..4096].all(byte => byte == 7)
-  })
-}
-
-test "reserved frames and holes are filled as free ones are, and each has its own row"
-    with scenarios {
-  with_image(() => {
-    write_file("reserved", "0-15 reserved")
-    write_file("holes", "0 free\n1-15 hole")
-    expect run_command("fill reserved -o first").stdout.lines()[4..]
-      == ["  reserved                         16 pages      64 KiB"]
-    expect run_command("fill holes -o second").stdout.lines()[4..]
-      == ["Holes                              15 pages      60 KiB"]
-    expect bytes_of("first") == bytes_of("ram") and bytes_of("second") == bytes_of("ram")
-  })
-}
-
-test "a map of nothing but holes is refused" with scenarios {
-  with_image(() => {
-    write_file("map", "0-3 hole\n4-15 hole")
-    for arguments in ["fill map -o new", "save map ram -o new"] {
-      expect run_command(arguments) == bad_input("the map lists nothing but holes")
-    }
-
-    expect read_file_bytes("new") is none
-  })
-}
-
-const firmware_map = """
-  0 reserved
-  1-8 used
-  9-10 free
-  11-14 hole
-  15-16 reloadable
-  17-19 reserved
-  20-27 used
-  28-35 free
-  36-39 hole
-  40-45 used
-  46-47 reserved
-
-  """
-
-test "filling and saving count reserved frames as memory, but not holes" with scenarios {
-  with_image_of(firmware_map, () => {
-    filled = """
-      Memory                             40 pages     160 KiB
-        used                             22 pages      88 KiB
-        reloadable                        2 pages       8 KiB
-        free                             10 pages      40 KiB
-        reserved                          6 pages      24 KiB
-      Holes                               8 pages      32 KiB
-
-      """
-    saved = """
-      Left out                           18 pages      72 KiB
-      Saved                              22 pages      88 KiB
-      The image takes 90,264 bytes, of which 24 are its bitmaps.
-
-      """
-
-    expect run_command("fill map -o ram") == CommandResult { stdout: filled }
-    expect run_command("save map ram -o image") == CommandResult { stdout: filled + saved }
-    expect bytes_of("image").size == 90_264
   })
 }
 
@@ -547,29 +396,6 @@ test "the first refusal that applies is given, with no report and no dump" with 
     }
 
     expect read_file_bytes("woken") is none
-  })
-}
-
-const clearing_map = "0-7 used\n8-11 free\n12-15 reloadable\n16-23 used\n24-32 free\n33-39 used\n"
-
-test "the laptop that's to be cleared leaves out 17 pages" with scenarios {
-  with_image_of(clearing_map, () => {
-    filled = """
-      Memory                             40 pages     160 KiB
-        used                             23 pages      92 KiB
-        reloadable                        4 pages      16 KiB
-        free                             13 pages      52 KiB
-
-      """
-    saved = """
-      Left out                           17 pages      68 KiB
-      Saved                              23 pages      92 KiB
-      The image takes 94,340 bytes, of which 8 are its bitmap.
-
-      """
-
-    expect run_command("fill map -o ram") == CommandResult { stdout: filled }
-    expect run_command("save map ram -o image") == CommandResult { stdout: filled + saved }
   })
 }
 
@@ -755,22 +581,6 @@ test "--clear has no short form" with scenarios {
   })
 }
 
-test "a map with a lone CR is refused, and nothing is written" with scenarios {
-  (map, line) = each(
-    ("0-7 used # kernel\r8-15 used\n8-15 free\n", 1),
-    ("0-15 used\n16-47 free\n48-55 used # drivers\r56-63 used\n56-63 free\n", 3),
-    ("0-15 used\r\n16-63 free\r", 2),
-  )
-  with_image(() => {
-    write_file("map", map)
-    for arguments in ["save map ram -o new", "fill map -o new"] {
-      expect run_command(arguments) == bad_input("map line {line}: a CR must be followed by an LF")
-    }
-
-    expect read_file_bytes("new") is none
-  })
-}
-
 test "a thousands comma before a zero is refused as a malformed range" with scenarios {
   (mistyped, malformed) = each(
     ("plan image --loader 0-2,047", "plan image --loader 0-2,x"),
@@ -780,77 +590,6 @@ test "a thousands comma before a zero is refused as a malformed range" with scen
     expect run_command(malformed).exit_code == 2
     expect run_command(mistyped) == run_command(malformed)
     expect read_file_bytes("new") is none
-  })
-}
-
-const writing_commands: List<Text> = ["fill map", "save map ram", "restore image --loader 0"]
-
-fn hidden_files() -> List<Text> { io.list_names(".").filter(name => name.starts_with(".")) }
-
-test "wherever a run is killed beside another, the next leaves no hidden file" with scenarios {
-  (command, operation) = ("{each(writing_commands)} -o out", each(1..=60))
-  with_image(() => {
-    // This save stands for the other run.
-    io.save_with("out", _ => {
-      (_, killed) = sim.pause_at_file_operation(operation, 1m, () => run_command(command), sim.kill)
-      expect killed is none or operation < 60  // So no operation is left out.
-    })
-
-    next = run_command(command)
-    expect next.exit_code == 0 and next.stderr == ""
-    expect hidden_files() == []
-  })
-}
-
-const leftover = ".out.19f79b1921bbcfff-2.saving~"
-
-test "removing leftovers never disturbs a run that's still writing" with scenarios {
-  command = each(writing_commands)
-  with_image(() => {
-    write_file(leftover, "pages")
-    check_concurrent("{command} -o out", "fill map --seed 2 -o out")
-  })
-}
-
-test "a run that takes a leftover's name while it's being removed isn't disturbed" with scenarios {
-  operation = each(1..=40)
-  with_image(() => {
-    write_file(leftover, "pages")
-    (paused, saved) = sim.pause_at_file_operation(
-      operation,
-      1s,
-      () => run_command("fill map -o out"),
-      _ => {
-        // The inner save takes the leftover's name if it can, and outlasts the pause.
-        io.save_with("out", _ => io.save_with("out", _ => scenarios.wait(2s)))
-      },
-    )
-
-    expect saved is none or operation < 40  // So no operation is left out.
-    expect paused.exit_code == 0 and hidden_files() == []
-  })
-}
-
-test "a file that only looks like a leftover is kept" with scenarios {
-  lookalikes = [
-    "tmp-1-2-3-4",
-    "tmp-307101939-3466253858-1133547721-490989572",
-    ".partial-tree-of-out",
-    ".out.saving~",
-    ".out.notes.saving~",
-    ".out.0123456789abcdef.saving~",
-    ".out.19f79b1921bbcfff-copy.saving~",
-    ".out.old.19f79b1921bbcfff.saving~",
-    "out.19f79b1921bbcfff.saving~",
-    "{leftover}.kept",
-    "{leftover}/notes",
-    "below/{leftover}",
-  ]
-  with_image(() => {
-    for name in lookalikes { write_file(name, "mine") }
-    saved = run_command("save map ram -o out")
-    expect saved.exit_code == 0 and saved.stderr == ""
-    for name in lookalikes { expect bytes_of(name) == "mine".bytes }
   })
 }
 
