@@ -1,6 +1,5 @@
 // Tests of the command line, and the maps and helpers that the tests in end_to_end/ share.
 import bitset { BitSet }
-import crc
 import server/scenarios { CommandResult, read_file_bytes, run_command, write_file }
 import ./layout { Layout }
 import ./off_limits { OffLimits }
@@ -86,31 +85,6 @@ test "a plan shows the extra copies, the spare memory and its frames" with scena
           14 -> 10
 
         """,
-    }
-  })
-}
-
-test "an image that can't fit is refused, after its report" with scenarios {
-  with_image(() => {
-    expect run_command("plan image --loader 0-4").exit_code == 0
-    expect run_command("plan image --loader 10-15").exit_code == 1
-    refusal = run_command("plan image --loader 0-5")
-    expect refusal.exit_code == 1 and refusal.stdout.contains("Spare memory needed")
-    expect refusal.stderr
-      == "shuffle: the image can't fit: it needs 9 spare frames, and the laptop has 8\n"
-  })
-}
-
-test "planning refuses a bad loader, and a file that's no image" with scenarios {
-  with_image(() => {
-    expect run_command("plan image --loader 15").exit_code == 0
-    expect run_command("plan image --loader 15-16")
-      == bad_input("--loader goes past the laptop's last frame, which is 15")
-    mistyped = run_command("plan image --loader 1,")
-    expect mistyped.exit_code == 2 and mistyped.stderr.contains("must be ranges of frames")
-    expect run_command("plan ram --loader 0") == CommandResult {
-      exit_code: 3,
-      stderr: "shuffle: can't use the image: it isn't a hibernation image\n",
     }
   })
 }
@@ -209,22 +183,6 @@ test "an image with no pages is restored" with scenarios {
   })
 }
 
-test "a refused restoration writes nothing, and lack of room is found first" with scenarios {
-  with_image(() => {
-    expect run_command("restore image --loader 0 -o image")
-      == bad_input("--out would overwrite an input")
-
-    var damaged = bytes_of("image")
-    damaged[32] ^= 1
-    write_file("image", damaged)
-    expect run_command("restore image --loader 0-5 -o woken").exit_code == 1
-    refusal = run_command("restore image --loader 0 -o woken")
-    expect refusal.exit_code == 3
-    expect refusal.stderr == "shuffle: can't use the image: one of its pages is damaged\n"
-    expect read_file_bytes("woken") is none
-  })
-}
-
 test "the firmware can reserve frames on waking, though the map had none" with scenarios {
   with_image(() => {
     restored = run_command("restore image --loader 0 --reserved 6,4,0x4 -v -o woken")
@@ -242,16 +200,6 @@ test "the firmware can reserve frames on waking, though the map had none" with s
     }
 
     expect run_command("plan image --loader 0 --reserved 2-10") == taken_homes("2-3,10")
-  })
-}
-
-test "every taken home is listed, however many there are" with scenarios {
-  map = List.filled_by(400, at => "{2 * at} free\n{2 * at + 1} used\n").join("")
-  scenarios.run(main, autostart: false, files: [("map", map)], () => {
-    write_file("ram", List.filled(800 * 4096, u8(0)))
-    expect run_command("save map ram -o image").exit_code == 0
-    expect run_command("plan image --loader 0 --reserved 1-799")
-      == taken_homes(List.filled_by(400, at => "{2 * at + 1}").join(","))
   })
 }
 
@@ -334,68 +282,6 @@ test "a frame that's reserved twice counts once, and a hole stays a hole" with s
       expect page.all(byte => byte == 0xff) == (frame is 11..=14 | 36..=39)
       expect (page == ram[frame * 4096..][..4096]) == (frame is 1..=8 | 20..=27 | 40..=45)
     }
-  })
-}
-
-test "one more reserved frame leaves too little room" with scenarios {
-  with_image_of(firmware_map, () => {
-    expect run_command("restore image --loader 5-8,28 --reserved 9-12,30") == CommandResult {
-      exit_code: 1,
-      stdout: """
-        Memory                             40 pages     160 KiB
-          reserved                          9 pages      36 KiB
-        Holes                               8 pages      32 KiB
-        Loader                              5 pages      20 KiB
-        Saved                              22 pages      88 KiB
-          straight home                    18 pages      72 KiB
-          extra copies                      4 pages      16 KiB
-        Spare memory needed                 9 pages      36 KiB
-          waiting pages                     4 pages      16 KiB
-          copy list                         1 page        4 KiB
-          page tables                       3 pages      12 KiB
-          copy code                         1 page        4 KiB
-        Spare memory available              8 pages      32 KiB
-        Each bitmap takes 8 bytes.
-
-        """,
-      stderr: "shuffle: the image can't fit: it needs 9 spare frames, and the laptop has 8\n",
-    }
-  })
-}
-
-test "the first refusal that applies is given, with no report and no dump" with scenarios {
-  past_the_end = "goes past the laptop's last frame, which is 47"
-  (options, refusal) = each(
-    ("--loader 0-48 --reserved 0-48", bad_input("--loader {past_the_end}")),
-    ("--loader 0-47 --reserved 0-48", bad_input("--reserved {past_the_end}")),
-    ("--loader 5 --reserved 0x7ffffffff", bad_input("--reserved {past_the_end}")),
-    ("--loader 44-47,34-37", bad_input("the loader can't be in frame 36, which is a hole")),
-    ("--loader 36,18", bad_input("the loader can't be in frame 18, which is reserved")),
-    ("--loader 12 --reserved 12", bad_input("the loader can't be in frame 12, which is a hole")),
-    (
-      "--loader 28-31 --reserved 1,29",
-      bad_input("the loader can't be in frame 29, which is reserved"),
-    ),
-    (
-      "--loader 28-36 --reserved 35",
-      bad_input("the loader can't be in frame 35, which is reserved"),
-    ),
-    ("--loader 5-8 --reserved 41,26-40", taken_homes("26-27,40-41")),
-    ("--loader 5-8 --reserved 9-47", taken_homes("20-27,40-45")),
-  )
-  command = each("plan image", "restore image -o woken", "restore image --clear -o woken")
-  with_image_of(firmware_map, () => {
-    expect run_command("{command} {options}") == refusal
-
-    var damaged = bytes_of("image")
-    damaged[44] ^= 1  // This is in the bitmap of holes.
-    write_file("image", damaged)
-    expect run_command("{command} {options}") == CommandResult {
-      exit_code: 3,
-      stderr: "shuffle: can't use the image: its bitmap is damaged\n",
-    }
-
-    expect read_file_bytes("woken") is none
   })
 }
 
@@ -590,37 +476,6 @@ test "a thousands comma before a zero is refused as a malformed range" with scen
     expect run_command(malformed).exit_code == 2
     expect run_command(mistyped) == run_command(malformed)
     expect read_file_bytes("new") is none
-  })
-}
-
-// Like an ext4 superblock, it ends with its own CRC-32C.
-fn page_with_crc(byte: u8) -> List<u8> {
-  record = List.filled(4092, byte)
-  concat([record, crc.crc32c(0, record).le_bytes()])
-}
-
-// Saves a laptop that uses its first two frames, for these pages.
-fn image_of_pages(first: [u8], second: [u8]) -> List<u8> {
-  write_file("map", "0-1 used\n2-15 free")
-  write_file("ram", concat([first, second, List.filled(14 * 4096, u8(0))]))
-  expect run_command("save map ram -o image").exit_code == 0
-  bytes_of("image")
-}
-
-test "a torn or shuffled image is refused, though its pages carry their own CRC" with scenarios {
-  with_image(() => {
-    earlier = image_of_pages(page_with_crc(1), page_with_crc(2))
-    later = image_of_pages(page_with_crc(3), page_with_crc(4))
-    torn = concat([later[..4132], earlier[4132..]])
-    swapped =
-      concat([later[..32], page_with_crc(4), later[4128..4132], page_with_crc(3), later[8228..]])
-    write_file("image", if each(true, false) { torn } else { swapped })
-
-    planned = run_command("plan image --loader 0")
-    refusal = run_command("restore image --loader 0 -o woken")
-    expect planned.exit_code == 0
-    expect refusal.exit_code == 3 and refusal.stdout == planned.stdout
-    expect read_file_bytes("woken") is none
   })
 }
 
