@@ -1,7 +1,7 @@
 // Tests of the command line, and the maps and helpers that the tests in end_to_end/ share.
 import server/scenarios { CommandResult, read_file_bytes, run_command }
 
-pub const sample_map = "0-3 used\n4-9 reloadable\n10-11 used\n12-15 free\n"
+const sample_map = "0-3 used\n4-9 reloadable\n10-11 used\n12-15 free\n"
 
 pub const firmware_map = """
   0 reserved
@@ -18,8 +18,12 @@ pub const firmware_map = """
 
   """
 
-pub const clearing_map =
-  "0-7 used\n8-11 free\n12-15 reloadable\n16-23 used\n24-32 free\n33-39 used\n"
+// It has no reserved frame and no hole.
+pub const plain_map = "0-7 used\n8-11 free\n12-15 reloadable\n16-23 used\n24-32 free\n33-39 used\n"
+
+// It has leading zeros, and its lines end with CR LF.
+pub const padded_map =
+  "000-015 used # kernel\r\n016-047 free\r\n048-055 used\r\n056-063 reloadable\r\n"
 
 // Runs a test on a machine that has the program and these files.
 pub fn with_files(files: [(Str, [u8])], scene: fn()) {

@@ -1,13 +1,13 @@
 // What `restore --clear` zeros and prints.
 import server/scenarios { CommandResult, read_file_bytes, run_command, write_file }
 import ../main {
-  bad_input, bytes_of, clearing_map, firmware_map, page_of, with_cleared_row, with_image,
+  bad_input, bytes_of, firmware_map, page_of, plain_map, with_cleared_row, with_image,
   with_image_of,
 }
 import ../memory { zero_page }
 
 test "--clear leaves the saved pages, and zeros everywhere else" with scenarios {
-  with_image_of(clearing_map, () => {
+  with_image_of(plain_map, () => {
     expect run_command("restore image --loader 4-9 --clear -v -o woken") == CommandResult {
       stdout: """
         Memory                             40 pages     160 KiB
@@ -44,7 +44,7 @@ test "--clear leaves the saved pages, and zeros everywhere else" with scenarios 
 }
 
 test "without --clear, the waiting frames keep their copies" with scenarios {
-  with_image_of(clearing_map, () => {
+  with_image_of(plain_map, () => {
     expect run_command("restore image --loader 4-9 -o woken") == CommandResult {
       stdout: """
         Memory                             40 pages     160 KiB
@@ -96,7 +96,7 @@ test "the loader is cleared when there's no other frame to clear" with scenarios
 }
 
 test "--clear adds its row, with or without a final copy" with scenarios {
-  with_image_of(clearing_map, () => {
+  with_image_of(plain_map, () => {
     expect run_command("restore image --loader 20-27 --clear") == CommandResult {
       stdout: """
         Memory                             40 pages     160 KiB
@@ -140,7 +140,7 @@ test "--clear adds its row, with or without a final copy" with scenarios {
 }
 
 test "an image that can't fit gets no Cleared row, and plan doesn't take --clear" with scenarios {
-  with_image_of(clearing_map, () => {
+  with_image_of(plain_map, () => {
     expect run_command("restore image --loader 0-19 --clear") == CommandResult {
       exit_code: 1,
       stdout: """

@@ -4,7 +4,7 @@ import server/scenarios { CommandResult, read_file_bytes, run_command, write_fil
 import ../image
 import ../layout { Layout }
 import ../main {
-  bytes_of, clearing_map, firmware_map, page_of, taken_homes, with_cleared_row, with_files,
+  bytes_of, firmware_map, padded_map, page_of, plain_map, taken_homes, with_cleared_row, with_files,
   with_image, with_image_of,
 }
 import ../memory { zero_page }
@@ -49,9 +49,7 @@ test "every used page comes back, wherever the loader is" with scenarios {
 
     (woken, ram) = (bytes_of("woken"), bytes_of("ram"))
     expect woken.size == ram.size
-    for frame in [0, 1, 2, 3, 10, 11] {
-      expect woken[frame * 4096..][..4096] == ram[frame * 4096..][..4096]
-    }
+    for frame in [0, 1, 2, 3, 10, 11] { expect page_of(woken, frame) == page_of(ram, frame) }
   })
 }
 
@@ -86,9 +84,7 @@ test "any small laptop comes back or is refused, as a plain count says" (
   blocked = roles.count(role => role is :blocked)
   needed = if blocked == 0 { 0 } else { blocked + 5 }
   fits = needed <= roles.count(role => role is :safe)
-  with_files([("map", map)], () => {
-    expect run_command("fill map -o ram").exit_code == 0
-    expect run_command("save map ram -o image").exit_code == 0
+  with_image_of(map, () => {
     restored = run_command("restore image --loader {loader.join(",")} -o woken")
     expect restored.exit_code == if fits { 0 } else { 1 }
     expect (read_file_bytes("woken") is not none) == fits
@@ -103,10 +99,10 @@ test "any small laptop comes back or is refused, as a plain count says" (
     (woken, clean, ram) = (bytes_of("woken"), bytes_of("clean"), bytes_of("ram"))
     expect woken.size == ram.size and clean.size == ram.size
     for frame, role in roles {
-      page = woken[frame * 4096..][..4096]
+      page = page_of(woken, frame)
       expect page_of(clean, frame) == if role is :safe | :loader { zero_page[..] } else { page }
       match role {
-        :home | :blocked => expect page == ram[frame * 4096..][..4096]
+        :home | :blocked => expect page == page_of(ram, frame)
         :loader => expect page.all(byte => byte == 0xcc)
         :reserved => expect page.all(byte => byte == 0xee)
         :hole => expect page.all(byte => byte == 0xff)
@@ -117,25 +113,8 @@ test "any small laptop comes back or is refused, as a plain count says" (
   })
 }
 
-test "CR LF is accepted, and so are leading zeros in a map or in hex" with scenarios {
-  map = "000-015 used # kernel\r\n016-047 free\r\n048-055 used\r\n056-063 reloadable\r\n"
-  with_image_of(map, () => {
-    filled = """
-      Memory                             64 pages     256 KiB
-        used                             24 pages      96 KiB
-        reloadable                        8 pages      32 KiB
-        free                             32 pages     128 KiB
-
-      """
-    saved = """
-      Left out                           40 pages     160 KiB
-      Saved                              24 pages      96 KiB
-      The image takes 98,440 bytes, of which 8 are its bitmap.
-
-      """
-
-    expect run_command("fill map -o ram") == CommandResult { stdout: filled }
-    expect run_command("save map ram -o image") == CommandResult { stdout: filled + saved }
+test "leading zeros are accepted in hex ranges" with scenarios {
+  with_image_of(padded_map, () => {
     restored = run_command("restore image --loader 0,0x0002-0x0003,50 --reserved 0x010,20 -v")
     expect restored == CommandResult {
       stdout: """
@@ -206,10 +185,11 @@ test "the firmware can reserve frames on waking, though the map had none" with s
     expect restored.stdout.contains("Copy code:   5\nPage tables: 7-9\n")
 
     woken = bytes_of("woken")
-    expect woken[..4 * 4096] == bytes_of("ram")[..4 * 4096]
-    for frame in [4, 6] {
-      expect woken[frame * 4096..][..4096].all(byte => byte == 0xee)
+    for frame in 0..4 {
+      expect page_of(woken, frame) == page_of(bytes_of("ram"), frame)
     }
+
+    for frame in [4, 6] { expect page_of(woken, frame).all(byte => byte == 0xee) }
 
     expect run_command("plan image --loader 0 --reserved 2-10") == taken_homes("2-3,10")
   })
@@ -247,10 +227,10 @@ test "a frame that's reserved twice counts once, and a hole stays a hole" with s
     (woken, ram) = (bytes_of("woken"), bytes_of("ram"))
     expect woken.size == 48 * 4096
     for frame in 0..48 {
-      page = woken[frame * 4096..][..4096]
+      page = page_of(woken, frame)
       expect page.all(byte => byte == 0xee) == (frame is 0 | 10 | 17..=19 | 30 | 46..=47)
       expect page.all(byte => byte == 0xff) == (frame is 11..=14 | 36..=39)
-      expect (page == ram[frame * 4096..][..4096]) == (frame is 1..=8 | 20..=27 | 40..=45)
+      expect (page == page_of(ram, frame)) == (frame is 1..=8 | 20..=27 | 40..=45)
     }
   })
 }
@@ -264,12 +244,12 @@ test "an image whose two extra bitmaps are empty is restored" with scenarios {
   with_files([], () => {
     write_file("image", each(Release.all).image(bytes))
     expect run_command("restore image --loader 0 -o woken").exit_code == 0
-    expect bytes_of("woken")[..4096].all(byte => byte == 7)
+    expect page_of(bytes_of("woken"), 0).all(byte => byte == 7)
   })
 }
 
 test "an earlier release's image plans and restores as a new one does" with scenarios {
-  with_image_of(each(clearing_map, firmware_map), () => {
+  with_image_of(each(plain_map, firmware_map), () => {
     write_file("earlier", Release.earlier.image(bytes_of("image")))
     for command in ["plan", "restore -o woken", "restore --clear -o woken"] {
       (current, woken) = (run_command("{command} image -l 5-8 -v"), read_file_bytes("woken"))

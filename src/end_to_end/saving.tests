@@ -1,7 +1,9 @@
 // What `fill` and `save` write and print, and what they refuse.
 import sim
 import server/scenarios { CommandResult, read_file_bytes, run_command, write_file }
-import ../main { bad_input, bytes_of, clearing_map, firmware_map, with_image, with_image_of }
+import ../main {
+  bad_input, bytes_of, firmware_map, padded_map, page_of, plain_map, with_image, with_image_of,
+}
 
 test "a seed decides a dump's bytes" with scenarios {
   with_image(() => {
@@ -25,49 +27,66 @@ test "reserved frames and holes are filled as free ones are, and each has its ow
   })
 }
 
-test "filling and saving count reserved frames as memory, but not holes" with scenarios {
-  with_image_of(firmware_map, () => {
-    filled = """
-      Memory                             40 pages     160 KiB
-        used                             22 pages      88 KiB
-        reloadable                        2 pages       8 KiB
-        free                             10 pages      40 KiB
-        reserved                          6 pages      24 KiB
-      Holes                               8 pages      32 KiB
-
-      """
-    saved = """
-      Left out                           18 pages      72 KiB
-      Saved                              22 pages      88 KiB
-      The image takes 90,264 bytes, of which 24 are its bitmaps.
-
-      """
-
-    expect run_command("fill map -o ram") == CommandResult { stdout: filled }
-    expect run_command("save map ram -o image") == CommandResult { stdout: filled + saved }
-    expect bytes_of("image").size == 90_264
+// `fill` prints the map's rows, and `save` prints those and then the image's.
+fn expect_reports(map: Str, map_rows: Str, image_rows: Str) {
+  with_image_of(map, () => {
+    expect run_command("fill map -o ram") == CommandResult { stdout: map_rows }
+    expect run_command("save map ram -o image") == CommandResult { stdout: map_rows + image_rows }
+    expect image_rows.contains("takes {bytes_of("image").size.with_commas()} bytes")
   })
 }
 
-test "the laptop that's to be cleared leaves out 17 pages" with scenarios {
-  with_image_of(clearing_map, () => {
-    filled = """
-      Memory                             40 pages     160 KiB
-        used                             23 pages      92 KiB
-        reloadable                        4 pages      16 KiB
-        free                             13 pages      52 KiB
+test "filling and saving count each kind of frame" with scenarios {
+  map_rows = """
+    Memory                             40 pages     160 KiB
+      used                             23 pages      92 KiB
+      reloadable                        4 pages      16 KiB
+      free                             13 pages      52 KiB
 
-      """
-    saved = """
-      Left out                           17 pages      68 KiB
-      Saved                              23 pages      92 KiB
-      The image takes 94,340 bytes, of which 8 are its bitmap.
+    """
+  image_rows = """
+    Left out                           17 pages      68 KiB
+    Saved                              23 pages      92 KiB
+    The image takes 94,340 bytes, of which 8 are its bitmap.
 
-      """
+    """
+  expect_reports(plain_map, map_rows, image_rows)
+}
 
-    expect run_command("fill map -o ram") == CommandResult { stdout: filled }
-    expect run_command("save map ram -o image") == CommandResult { stdout: filled + saved }
-  })
+test "filling and saving count reserved frames as memory, but not holes" with scenarios {
+  map_rows = """
+    Memory                             40 pages     160 KiB
+      used                             22 pages      88 KiB
+      reloadable                        2 pages       8 KiB
+      free                             10 pages      40 KiB
+      reserved                          6 pages      24 KiB
+    Holes                               8 pages      32 KiB
+
+    """
+  image_rows = """
+    Left out                           18 pages      72 KiB
+    Saved                              22 pages      88 KiB
+    The image takes 90,264 bytes, of which 24 are its bitmaps.
+
+    """
+  expect_reports(firmware_map, map_rows, image_rows)
+}
+
+test "CR LF and leading zeros are accepted in a map" with scenarios {
+  map_rows = """
+    Memory                             64 pages     256 KiB
+      used                             24 pages      96 KiB
+      reloadable                        8 pages      32 KiB
+      free                             32 pages     128 KiB
+
+    """
+  image_rows = """
+    Left out                           40 pages     160 KiB
+    Saved                              24 pages      96 KiB
+    The image takes 98,440 bytes, of which 8 are its bitmap.
+
+    """
+  expect_reports(padded_map, map_rows, image_rows)
 }
 
 test "an image has the used pages and no others" with scenarios {
@@ -86,7 +105,7 @@ test "an image has the used pages and no others" with scenarios {
     (saved, ram) = (bytes_of("image"), bytes_of("ram"))
     expect saved.size == 24_640
     for index, frame in [0, 1, 2, 3, 10, 11] {
-      expect saved[32 + index * 4100..][..4096] == ram[frame * 4096..][..4096]
+      expect saved[32 + index * 4100..][..4096] == page_of(ram, frame)
     }
   })
 }
