@@ -5,20 +5,14 @@ import system { FakeDisk }
 import tasks
 import xxh
 import ./memory { max_frames }
-import ./samples { Release }
+import ./sample_images { Release, bitmap_start, image_bytes, page_start, page_stride }
 
 with Fs, Disk, FileInfo, FileControl = FakeDisk.new()
 
 fn sample_page(frame: Frame) -> Page { [u8.wrap(frame + 1); page_size] }
 
 fn encoded(frame_count: FrameCount, saved: [Size]) -> List<u8> {
-  var bytes = List<u8>()
-  _ = write(
-    Layout { frame_count, saved: BitSet.of(saved) },
-    sample_page,
-    piece => bytes.extend(piece),
-  )
-  bytes
+  image_bytes(Layout { frame_count, saved: BitSet.of(saved) }, sample_page)
 }
 
 fn opened(bytes: [u8]) -> Image {
@@ -29,6 +23,11 @@ fn opened(bytes: [u8]) -> Image {
 fn pages_in(bytes: [u8]) -> List<Page> {
   var image = opened(bytes)
   image.layout.saved.list().map(frame => image.page(frame))
+}
+
+fn is_accepted(bytes: [u8]) -> Bool {
+  _ = pages_in(bytes) catch Damage(_) { return false }
+  true
 }
 
 // Returns an image with right checksums, whatever its header and one-word bitmaps say.
@@ -57,6 +56,7 @@ test "the format, worked by hand" {
       ("HIBSHUF3", [0x340c_259f, 0x90c7_a0a2, 0x9630_bc61, 0x735a_6748], "27360b47a9802848")
   }
 
+  // The header is at 0, the bitmap at 20 and the pages at 32 and 4,132. A checksum follows each.
   bytes = release.image(encoded(10, [1, 9]))
   expect bytes.starts_with(magic) and bytes[8..16] == [10, 0, 0, 0, 0, 0, 0, 0]
   expect bytes[20..28] == [0b10, 0b10, 0, 0, 0, 0, 0, 0]
@@ -79,12 +79,16 @@ test "a flipped bit is found in any byte" {
   for at in 0..good.size {
     var bytes = copy good
     bytes[at] ^= u8(1) << (at % 8)
-    expected: Damage = match at {
-      0..=7 => :not_an_image
-      8..=19 => :bad_header
-      20..=31 => :bad_bitmap
-      32..=4131 => :bad_page
-      else => :bad_digest
+    expected: Damage = if at < "HIBSHUF3".size {
+      :not_an_image
+    } else if at < bitmap_start(0) {
+      :bad_header
+    } else if at < page_start(0) {
+      :bad_bitmap
+    } else if at < page_start(1) {
+      :bad_page
+    } else {
+      :bad_digest
     }
 
     found: Damage? = {
@@ -100,28 +104,23 @@ test "a flipped bit is found in any byte" {
 
 test "pages that changed places are found" {
   good = each(Release.all).image(encoded(10, [1, 9]))
-  expect pages_in(concat([
-    good[..32],
-    good[4132..8232],
-    good[32..4132],
-    good[8232..],
-  ])) fails Damage.bad_page
+  (first, second, digest) = (page_start(0), page_start(1), page_start(2))
+  swapped = concat([good[..first], good[second..digest], good[first..second], good[digest..]])
+  expect pages_in(swapped) fails Damage.bad_page
 }
 
-test "a page that's left from an older image is found" {
-  var older = List<u8>()
-  _ = write(
-    Layout { frame_count: 10, saved: BitSet.of([1, 9]) },
-    _ => zero_page,
-    piece => older.extend(piece),
-  )
+test "a page that's left from another save is found" {
   release = each(Release.all)
-  torn = concat([release.image(encoded(10, [1, 9]))[..4132], release.image(older)[4132..]])
+  first_save =
+    release.image(image_bytes(Layout { frame_count: 10, saved: BitSet.of([1, 9]) }, _ => zero_page))
+  second_save = release.image(encoded(10, [1, 9]))
+  torn = concat([second_save[..page_start(1)], first_save[page_start(1)..]])
   expect pages_in(torn) fails Damage.bad_page
 }
 
 test "a copy that stops part way over another release's image is refused" {
-  (current, at) = (encoded(10, [1, 9]), each(8, 20, 32, 4132, 8232))
+  at = each("HIBSHUF3".size, bitmap_start(0), page_start(0), page_start(1), page_start(2))
+  current = encoded(10, [1, 9])
   earlier = Release.earlier.image(current)
   expect not is_accepted(concat([current[..at], earlier[at..]]))
   expect not is_accepted(concat([earlier[..at], current[at..]]))
@@ -129,7 +128,7 @@ test "a copy that stops part way over another release's image is refused" {
 
 test "the digest of an image with no pages is checked as it's opened" {
   var bytes = encoded(10, [])
-  bytes[each(32..40)] ^= 1
+  bytes[each(page_start(0)..page_start(0) + 8)] ^= 1
   expect opened(bytes) fails Damage.bad_digest
 }
 
@@ -144,9 +143,18 @@ test "asking for a page out of turn panics, and never gives another frame's" {
 
 test "a wrong size is found before any page is read" {
   good = each(Release.all).image(encoded(10, [1, 9]))
-  expect opened(
-    good[..each(8, 19, 20, 31, 32, 4132, 8231, good.size - 8, good.size - 1)]
-  ) fails Damage.too_short
+  cut = each(
+    "HIBSHUF3".size,
+    bitmap_start(0) - 1,
+    bitmap_start(0),
+    page_start(0) - 1,
+    page_start(0),
+    page_start(1),
+    page_start(2) - 1,
+    good.size - 8,  // A new image loses just its digest.
+    good.size - 1,
+  )
+  expect opened(good[..cut]) fails Damage.too_short
   expect opened(good + List.filled(each(1, 8), u8(0))) fails Damage.too_long
   expect opened([]) fails Damage.not_an_image
 }
@@ -162,10 +170,7 @@ test "impossible numbers are refused even with right checksums" {
 
 fn encoded_with_off_limits() -> List<u8> {
   off_limits = OffLimits { reserved: BitSet.of([0, 9]), holes: BitSet.of([2, 3]) }
-  layout = Layout { frame_count: 10, saved: BitSet.of([1]), off_limits }
-  var bytes = List<u8>()
-  _ = write(layout, sample_page, piece => bytes.extend(piece))
-  bytes
+  image_bytes(Layout { frame_count: 10, saved: BitSet.of([1]), off_limits }, sample_page)
 }
 
 test "the format with three bitmaps, worked by hand" {
@@ -180,6 +185,7 @@ test "the format with three bitmaps, worked by hand" {
     )
   }
 
+  // The header is at 0, the bitmaps at 20, 32 and 44, and the page at 56. A checksum follows each.
   bytes = release.image(encoded_with_off_limits())
   expect bytes.starts_with(magic) and bytes[8..16] == [10, 0, 0, 0, 0, 0, 0, 0]
   expect [20, 32, 44].map(at => bytes.load_le64(at)) == [0b10, 0b10_0000_0001, 0b1100]
@@ -193,7 +199,7 @@ test "the format with three bitmaps, worked by hand" {
 }
 
 test "damage to any of three bitmaps is found before a page is read" {
-  at = each(20..56)
+  at = each(bitmap_start(0)..bitmap_start(3))
   var bytes = each(Release.all).image(encoded_with_off_limits())
   expect opened(bytes[..at]) fails Damage.too_short
   expect opened(bytes + [0]) fails Damage.too_long
@@ -224,24 +230,13 @@ fn Check.of(self, record: [u8]) -> List<u8> {
 data Records { start: u8, size: Int where 1 <= it <= 3800 }
 
 fn Records.image(self, check: Check, fillers: [u8; 3]) -> List<u8> {
-  var bytes = List<u8>()
-  _ = write(
-    Layout { frame_count: 10, saved: BitSet.of([0, 1, 2]) },
-    frame => {
-      record = List.filled(@size, fillers[frame])
-      checked = record + check.of(record)
-      var page = zero_page
-      page[@start..][..checked.size].copy_from(checked)
-      page
-    },
-    piece => bytes.extend(piece),
-  )
-  bytes
-}
-
-fn is_accepted(bytes: [u8]) -> Bool {
-  _ = pages_in(bytes) catch Damage(_) { return false }
-  true
+  image_bytes(Layout { frame_count: 10, saved: BitSet.of([0, 1, 2]) }, frame => {
+    record = List.filled(@size, fillers[frame])
+    checked = record + check.of(record)
+    var page = zero_page
+    page[@start..][..checked.size].copy_from(checked)
+    page
+  })
 }
 
 test "whatever its pages hold, a mix of two images is refused" (
@@ -250,10 +245,11 @@ test "whatever its pages hold, a mix of two images is refused" (
   tear: u16,
 ) {
   for check in Check.all {
-    (earlier, later) = (records.image(check, fillers[0]), records.image(check, fillers[1]))
-    for at in Int(tear) % 4100..earlier.size by 4100 {
-      torn = concat([later[..at], earlier[at..]])
-      expect is_accepted(torn) == (torn == earlier or torn == later)
+    first_save = records.image(check, fillers[0])
+    second_save = records.image(check, fillers[1])
+    for at in Int(tear) % page_stride..first_save.size by page_stride {
+      torn = concat([second_save[..at], first_save[at..]])
+      expect is_accepted(torn) == (torn == first_save or torn == second_save)
     }
   }
 }
@@ -264,12 +260,12 @@ test "whatever its pages hold, an image is refused if one is out of place" (
   sources: [u8; 3],
   moves_checksums: Bool,
 ) {
-  moved = if moves_checksums { 4100 } else { 4096 }
+  moved = if moves_checksums { page_stride } else { 4096 }
   for check in Check.all {
     good = records.image(check, fillers)
     var shuffled = copy good
     for place, source in sources {
-      shuffled[32 + 4100 * place..][..moved].copy_from(good[32 + 4100 * Int(source % 3)..][..moved])
+      shuffled[page_start(place)..][..moved].copy_from(good[page_start(source % 3)..][..moved])
     }
 
     expect is_accepted(shuffled) == (shuffled == good)

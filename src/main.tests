@@ -1,5 +1,5 @@
 // Tests of the command line, and the maps and helpers that the tests in end_to_end/ share.
-import server/scenarios { CommandResult, read_file_bytes, run_command }
+import server/scenarios { CommandResult, read_file_bytes, run_command, write_file }
 
 const sample_map = "0-3 used\n4-9 reloadable\n10-11 used\n12-15 free\n"
 
@@ -42,6 +42,12 @@ pub fn with_image_of(map: Str, scene: fn()) {
 pub fn with_image(scene: fn()) { with_image_of(sample_map, scene) }
 
 pub fn bytes_of(name: Str) -> List<u8> { read_file_bytes(name) else panic("the file should exist") }
+
+pub fn flip_bit(name: Str, at: Int) {
+  var bytes = bytes_of(name)
+  bytes[at] ^= 1
+  write_file(name, bytes)
+}
 
 pub fn page_of(ram: [u8], frame: Int) -> [u8] { ram[frame * 4096..][..4096] }
 

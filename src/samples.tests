@@ -1,6 +1,5 @@
-// Laptops for tests, described one frame at a time, and images as earlier releases wrote them.
+// Laptops for tests, described one frame at a time.
 import bitset { BitSet }
-import crc
 import ./off_limits { OffLimits }
 import ./plan { Laptop }
 
@@ -32,25 +31,4 @@ pub fn laptop_of(roles: [Role]) -> Laptop {
   }
 
   Laptop { frame_count: roles.size, saved, loader, off_limits: OffLimits { reserved, holes } }
-}
-
-// Earlier releases wrote images with no digest.
-pub type Release = earlier | current
-
-// Returns the image that this release would write in place of a current one.
-pub fn Release.image(self, current: [u8]) -> List<u8> {
-  if self is :current { return current }
-  bitmap_size = Int(current.load_le64(8)).ceil_div(64) * 8
-  sizes = [16] + List.filled(if current[7] == '4' { 3 } else { 1 }, bitmap_size)
-  var bytes = copy current[..current.size - 8], at = 0, section = 0, checksum = u32(0)
-  bytes[7] -= 2
-  while at < bytes.size {
-    size = sizes.get(section) else 4096
-    checksum = crc.crc32c(checksum, bytes[at..][..size])
-    bytes.store_le32(at + size, checksum)
-    at += size + 4
-    section += 1
-  }
-
-  bytes
 }

@@ -1,10 +1,11 @@
 // What `restore --clear` zeros and prints.
-import server/scenarios { CommandResult, read_file_bytes, run_command, write_file }
+import server/scenarios { CommandResult, read_file_bytes, run_command }
 import ../main {
-  bad_input, bytes_of, firmware_map, page_of, plain_map, with_cleared_row, with_image,
+  bad_input, bytes_of, firmware_map, flip_bit, page_of, plain_map, with_cleared_row, with_image,
   with_image_of,
 }
 import ../memory { zero_page }
+import ../sample_images { page_start }
 
 test "--clear leaves the saved pages, and zeros everywhere else" with scenarios {
   with_image_of(plain_map, () => {
@@ -173,9 +174,7 @@ test "there's no Cleared row if the dump can't be written, or a page is damaged"
     expect unwritten == run_command("restore image --loader 0 -o lost/woken")
     expect unwritten.stdout == run_command("plan image --loader 0").stdout
 
-    var damaged = bytes_of("image")
-    damaged[damaged.size - 13] ^= 1
-    write_file("image", damaged)
+    flip_bit("image", page_start(5) + 4095)  // This is the last byte of the last page.
     refusal = run_command("restore image --loader 0 --clear -o woken")
     expect refusal.exit_code == 3 and refusal == run_command("restore image --loader 0 -o woken")
     expect read_file_bytes("woken") is none

@@ -1,7 +1,8 @@
-// Damaged images, as the commands refuse them.
+// Damaged images, as the commands refuse them. image.tests tries each kind of damage.
 import crc
 import server/scenarios { read_file_bytes, run_command, write_file }
 import ../main { bytes_of, with_image }
+import ../sample_images { page_start }
 
 // Like an ext4 superblock, it ends with its own CRC-32C.
 fn page_with_crc(byte: u8) -> List<u8> {
@@ -19,11 +20,14 @@ fn image_of_pages(first: [u8], second: [u8]) -> List<u8> {
 
 test "a torn or shuffled image is refused, though its pages carry their own CRC" with scenarios {
   with_image(() => {
-    earlier = image_of_pages(page_with_crc(1), page_with_crc(2))
-    later = image_of_pages(page_with_crc(3), page_with_crc(4))
-    torn = concat([later[..4132], earlier[4132..]])
-    swapped =
-      concat([later[..32], page_with_crc(4), later[4128..4132], page_with_crc(3), later[8228..]])
+    first_save = image_of_pages(page_with_crc(1), page_with_crc(2))
+    second_save = image_of_pages(page_with_crc(3), page_with_crc(4))
+    torn = concat([second_save[..page_start(1)], first_save[page_start(1)..]])
+
+    // The pages change places, and the image's checksums stay where they were.
+    var swapped = copy second_save
+    swapped[page_start(0)..][..4096].copy_from(page_with_crc(4))
+    swapped[page_start(1)..][..4096].copy_from(page_with_crc(3))
     write_file("image", if each(true, false) { torn } else { swapped })
 
     planned = run_command("plan image --loader 0")

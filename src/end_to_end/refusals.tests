@@ -1,8 +1,9 @@
-// What `plan` and `restore` refuse, though the image is good, and which refusal comes first.
+// What `plan` and `restore` refuse, and which refusal comes first.
 import server/scenarios { CommandResult, read_file_bytes, run_command, write_file }
 import ../main {
-  bad_input, bytes_of, firmware_map, taken_homes, with_files, with_image, with_image_of,
+  bad_input, firmware_map, flip_bit, taken_homes, with_files, with_image, with_image_of,
 }
+import ../sample_images { bitmap_start, page_start }
 
 test "the first refusal that applies is given, with no report and no dump" with scenarios {
   past_the_end = "goes past the laptop's last frame, which is 47"
@@ -28,9 +29,7 @@ test "the first refusal that applies is given, with no report and no dump" with 
   with_image_of(firmware_map, () => {
     expect run_command("{command} {options}") == refusal
 
-    var damaged = bytes_of("image")
-    damaged[44] ^= 1  // This is in the bitmap of holes.
-    write_file("image", damaged)
+    flip_bit("image", bitmap_start(2))  // This is the bitmap of holes.
     expect run_command("{command} {options}") == CommandResult {
       exit_code: 3,
       stderr: "shuffle: can't use the image: its bitmap is damaged\n",
@@ -106,9 +105,7 @@ test "a refused restoration writes nothing, and lack of room is found first" wit
     expect run_command("restore image --loader 0 -o image")
       == bad_input("--out would overwrite an input")
 
-    var damaged = bytes_of("image")
-    damaged[32] ^= 1
-    write_file("image", damaged)
+    flip_bit("image", page_start(0))
     expect run_command("restore image --loader 0-5 -o woken").exit_code == 1
     refusal = run_command("restore image --loader 0 -o woken")
     expect refusal.exit_code == 3

@@ -1,7 +1,6 @@
 // What `plan` and `restore` print, and the memory that comes back.
 import bitset { BitSet }
 import server/scenarios { CommandResult, read_file_bytes, run_command, write_file }
-import ../image
 import ../layout { Layout }
 import ../main {
   bytes_of, firmware_map, padded_map, page_of, plain_map, taken_homes, with_cleared_row, with_files,
@@ -9,7 +8,8 @@ import ../main {
 }
 import ../memory { zero_page }
 import ../off_limits { OffLimits }
-import ../samples { Release, Role }
+import ../sample_images { Release, image_bytes }
+import ../samples { Role }
 
 test "a plan shows the extra copies, the spare memory and its frames" with scenarios {
   with_image(() => {
@@ -238,8 +238,7 @@ test "a frame that's reserved twice counts once, and a hole stays a hole" with s
 // `save` never writes one, but another program might.
 test "an image whose two extra bitmaps are empty is restored" with scenarios {
   layout = Layout { frame_count: 8, saved: BitSet.of([0]), off_limits: OffLimits {} }
-  var bytes = List<u8>()
-  _ = image.write(layout, _ => [7; 4096], piece => bytes.extend(piece))
+  bytes = image_bytes(layout, _ => [7; 4096])
   expect bytes.starts_with("HIBSHUF4")
   with_files([], () => {
     write_file("image", each(Release.all).image(bytes))
@@ -260,6 +259,7 @@ test "an earlier release's image plans and restores as a new one does" with scen
 }
 
 test "an image that an earlier release saved is restored" with scenarios {
+  // The four odd characters after each section are its checksum.
   page = "page 12 ".pad_end(4096, '.')
   header = concat(["HIBSHUF1", u64(1035).le_bytes(), "\u{8}GA5"])
   bitmap = concat([[u8(8)], List.filled(135, u8(0)), "!rHA"])

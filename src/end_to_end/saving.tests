@@ -4,6 +4,7 @@ import server/scenarios { CommandResult, read_file_bytes, run_command, write_fil
 import ../main {
   bad_input, bytes_of, firmware_map, padded_map, page_of, plain_map, with_image, with_image_of,
 }
+import ../sample_images { page_start }
 
 test "a seed decides a dump's bytes" with scenarios {
   with_image(() => {
@@ -105,7 +106,7 @@ test "an image has the used pages and no others" with scenarios {
     (saved, ram) = (bytes_of("image"), bytes_of("ram"))
     expect saved.size == 24_640
     for index, frame in [0, 1, 2, 3, 10, 11] {
-      expect saved[32 + index * 4100..][..4096] == page_of(ram, frame)
+      expect saved[page_start(index)..][..4096] == page_of(ram, frame)
     }
   })
 }
