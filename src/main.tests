@@ -25,6 +25,10 @@ pub const plain_map = "0-7 used\n8-11 free\n12-15 reloadable\n16-23 used\n24-32 
 pub const padded_map =
   "000-015 used # kernel\r\n016-047 free\r\n048-055 used\r\n056-063 reloadable\r\n"
 
+// Its bitmaps have several words, and its copy list can take more than one page.
+pub const large_map =
+  "0-3 reserved\n4-303 used\n304-403 free\n404-511 hole\n512-677 reloadable\n678-699 used\n"
+
 // Runs a test on a machine that has the program and these files.
 pub fn with_files(files: [(Str, [u8])], scene: fn()) {
   scenarios.run(main, autostart: false, files: files, scene)
@@ -70,6 +74,7 @@ pub fn with_cleared_row(plain: CommandResult, pages: Int) -> CommandResult {
 test "an option that's given twice is refused, so that neither value is dropped" with scenarios {
   (arguments, option) = each(
     ("plan image --loader 0-5 --loader 15", "--loader"),
+    ("plan image --loader 4-303 --loader 304", "--loader"),
     ("restore image -l 0-5 --loader 15 -o new", "--loader"),
     ("plan image -l 0 --reserved 1 --reserved 15", "--reserved"),
     ("restore image -l 0 --reserved 1 --reserved 15 -o new", "--reserved"),

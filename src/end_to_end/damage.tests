@@ -1,8 +1,17 @@
 // Damaged images, as the commands refuse them. image.tests tries each kind of damage.
 import crc
-import server/scenarios { read_file_bytes, run_command, write_file }
+import server/scenarios { CommandResult, read_file_bytes, run_command, write_file }
 import ../main { bytes_of, with_image }
 import ../sample_images { page_start }
+
+test "a file that's no image is refused" with scenarios {
+  with_image(() => {
+    expect run_command(each("plan ram --loader 0", "restore ram --loader 4")) == CommandResult {
+      exit_code: 3,
+      stderr: "shuffle: can't use the image: it isn't a hibernation image\n",
+    }
+  })
+}
 
 // Like an ext4 superblock, it ends with its own CRC-32C.
 fn page_with_crc(byte: u8) -> List<u8> {

@@ -39,17 +39,13 @@ test "the first refusal that applies is given, with no report and no dump" with 
   })
 }
 
-test "planning refuses a bad loader, and a file that's no image" with scenarios {
+test "planning refuses a bad loader" with scenarios {
   with_image(() => {
     expect run_command("plan image --loader 15").exit_code == 0
     expect run_command("plan image --loader 15-16")
       == bad_input("--loader goes past the laptop's last frame, which is 15")
     mistyped = run_command("plan image --loader 1,")
     expect mistyped.exit_code == 2 and mistyped.stderr.contains("must be ranges of frames")
-    expect run_command("plan ram --loader 0") == CommandResult {
-      exit_code: 3,
-      stderr: "shuffle: can't use the image: it isn't a hibernation image\n",
-    }
   })
 }
 

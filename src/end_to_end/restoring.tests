@@ -3,8 +3,8 @@ import bitset { BitSet }
 import server/scenarios { CommandResult, read_file_bytes, run_command, write_file }
 import ../layout { Layout }
 import ../main {
-  bytes_of, firmware_map, padded_map, page_of, plain_map, taken_homes, with_cleared_row, with_files,
-  with_image, with_image_of,
+  bytes_of, firmware_map, large_map, padded_map, page_of, plain_map, taken_homes, with_cleared_row,
+  with_files, with_image, with_image_of,
 }
 import ../memory { zero_page }
 import ../off_limits { OffLimits }
@@ -33,6 +33,69 @@ test "a plan shows the extra copies, the spare memory and its frames" with scena
         Final copy, from waiting frames to homes:
           12-13 -> 2-3
           14 -> 10
+
+        """,
+    }
+  })
+}
+
+test "255 moves fit in one page of the list" with scenarios {
+  with_image_of(large_map, () => {
+    expect run_command("plan image -l 100-258,4-120 -v") == CommandResult {
+      stdout: """
+        Memory                            592 pages     2.3 MiB
+          reserved                          4 pages      16 KiB
+        Holes                             108 pages     432 KiB
+        Loader                            255 pages    1020 KiB
+        Saved                             322 pages     1.3 MiB
+          straight home                    67 pages     268 KiB
+          extra copies                    255 pages    1020 KiB
+        Spare memory needed               260 pages     1.0 MiB
+          waiting pages                   255 pages    1020 KiB
+          copy list                         1 page        4 KiB
+          page tables                       3 pages      12 KiB
+          copy code                         1 page        4 KiB
+        Spare memory available            266 pages     1.0 MiB
+        Each bitmap takes 88 bytes.
+        Copy code:   304
+        Page tables: 305-307
+        Copy list:   308
+        Final copy, from waiting frames to homes:
+          309-403 -> 4-98
+          512-671 -> 99-258
+
+        """,
+    }
+  })
+}
+
+test "256 moves take a second page, and here every safe frame" with scenarios {
+  with_image_of(large_map, () => {
+    restored = run_command("restore image --loader 4-259 --reserved 400-410 --clear -v")
+    expect restored == CommandResult {
+      stdout: """
+        Memory                            592 pages     2.3 MiB
+          reserved                          8 pages      32 KiB
+        Holes                             108 pages     432 KiB
+        Loader                            256 pages     1.0 MiB
+        Saved                             322 pages     1.3 MiB
+          straight home                    66 pages     264 KiB
+          extra copies                    256 pages     1.0 MiB
+        Spare memory needed               262 pages     1.0 MiB
+          waiting pages                   256 pages     1.0 MiB
+          copy list                         2 pages       8 KiB
+          page tables                       3 pages      12 KiB
+          copy code                         1 page        4 KiB
+        Spare memory available            262 pages     1.0 MiB
+        Each bitmap takes 88 bytes.
+        Copy code:   304
+        Page tables: 305-307
+        Copy list:   308-309
+        Final copy, from waiting frames to homes:
+          310-399 -> 4-93
+          512-677 -> 94-259
+        Cleared                           262 pages     1.0 MiB
+        Restored. Every saved page is in its original frame, and the checksum matches.
 
         """,
     }
@@ -290,5 +353,35 @@ test "an image that an earlier release saved is restored" with scenarios {
     }
 
     expect page_of(bytes_of("woken"), 3) == page.bytes
+  })
+}
+
+test "an earlier release's image with three bitmaps and no pages is restored" with scenarios {
+  header = concat(["HIBSHUF2", u64(30).le_bytes(), "\u{e}xYe"])
+  saved = concat([u64(0).le_bytes(), "w[\u{7f}]"])
+  reserved = concat([u64(0b111).le_bytes(), "X(i\u{7}"])
+  holes = concat([u64(0b11111 << 9).le_bytes(), "\u{15}\"h\u{15}"])
+  with_files([("image", concat([header, saved, reserved, holes]))], () => {
+    expect run_command("restore image --loader 29 --clear -v") == CommandResult {
+      stdout: """
+        Memory                             25 pages     100 KiB
+          reserved                          3 pages      12 KiB
+        Holes                               5 pages      20 KiB
+        Loader                              1 page        4 KiB
+        Saved                               0 pages       0 KiB
+          straight home                     0 pages       0 KiB
+          extra copies                      0 pages       0 KiB
+        Spare memory needed                 0 pages       0 KiB
+          waiting pages                     0 pages       0 KiB
+          copy list                         0 pages       0 KiB
+          page tables                       0 pages       0 KiB
+          copy code                         0 pages       0 KiB
+        Spare memory available             21 pages      84 KiB
+        Each bitmap takes 8 bytes.
+        Cleared                            22 pages      88 KiB
+        Restored. Every saved page is in its original frame, and the checksum matches.
+
+        """,
+    }
   })
 }

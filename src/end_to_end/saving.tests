@@ -2,7 +2,8 @@
 import sim
 import server/scenarios { CommandResult, read_file_bytes, run_command, write_file }
 import ../main {
-  bad_input, bytes_of, firmware_map, padded_map, page_of, plain_map, with_image, with_image_of,
+  bad_input, bytes_of, firmware_map, large_map, padded_map, page_of, plain_map, with_image,
+  with_image_of,
 }
 import ../sample_images { page_start }
 
@@ -32,7 +33,9 @@ test "reserved frames and holes are filled as free ones are, and each has its ow
 fn expect_reports(map: Str, map_rows: Str, image_rows: Str) {
   with_image_of(map, () => {
     expect run_command("fill map -o ram") == CommandResult { stdout: map_rows }
-    expect run_command("save map ram -o image") == CommandResult { stdout: map_rows + image_rows }
+    expect run_command("fill map --seed 7 -o ram") == CommandResult { stdout: map_rows }
+    expect run_command("save map ram --out image")
+      == CommandResult { stdout: map_rows + image_rows }
     expect image_rows.contains("takes {bytes_of("image").size.with_commas()} bytes")
   })
 }
@@ -71,6 +74,25 @@ test "filling and saving count reserved frames as memory, but not holes" with sc
 
     """
   expect_reports(firmware_map, map_rows, image_rows)
+}
+
+test "saving rounds each bitmap up to whole words" with scenarios {
+  map_rows = """
+    Memory                            592 pages     2.3 MiB
+      used                            322 pages     1.3 MiB
+      reloadable                      166 pages     664 KiB
+      free                            100 pages     400 KiB
+      reserved                          4 pages      16 KiB
+    Holes                             108 pages     432 KiB
+
+    """
+  image_rows = """
+    Left out                          270 pages     1.1 MiB
+    Saved                             322 pages     1.3 MiB
+    The image takes 1,320,504 bytes, of which 264 are its bitmaps.
+
+    """
+  expect_reports(large_map, map_rows, image_rows)
 }
 
 test "CR LF and leading zeros are accepted in a map" with scenarios {
