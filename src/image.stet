@@ -7,8 +7,8 @@ import system
 import ./bitmaps { count_below, count_grows, is_below }
 import ./image_format {
   bitmap_offset, checksum_before, digest_after, digest_of_start, digest_with, has_bitmap,
-  has_header, has_page, has_right_size, has_section, is_bitmap_of, is_image, is_undamaged,
-  needs_digest, offset_after, section_at, starts_image,
+  has_header, has_magic, has_page, has_right_size, has_section, is_bitmap_of, is_image,
+  is_undamaged, needs_digest, offset_after, section_at, starts_image,
 }
 import ./layout { Layout }
 import ./memory { Frame, FrameCount, Page, PageCount, fetch, page_size, zero_page }
@@ -32,22 +32,27 @@ pub table Damage | message: LogLine {
   too_long       | "it has bytes after its last page"
 }
 
+// The digit after `magic_prefix` says which parts an image has.
+pub table Version | digit: u8 | bitmap_count: Int | has_digest: Bool {
+  v1              | '1'       | 1                 | false
+  v2              | '2'       | 3                 | false
+  v3              | '3'       | 1                 | true
+  v4              | '4'       | 3                 | true
+}
+
+// Only earlier releases wrote the other two.
+fn version_for(layout: Layout) -> Version {
+  if layout.off_limits is none { :v3 } else { :v4 }
+}
+
 pub fn bitmap_size(frame_count: FrameCount) -> Int { 8 * frame_count.ceil_div(64) }
 
-pub fn bitmap_count(has_off_limits: Bool) -> Int {
-  if has_off_limits { 3 } else { 1 }
-}
-
-// Returns the size of the image that `write` gives.
-pub fn size(frame_count: FrameCount, has_off_limits: Bool, page_count: PageCount) -> Int {
-  sections_size(frame_count, has_off_limits, page_count) + digest_size
-}
-
-fn sections_size(frame_count: FrameCount, has_off_limits: Bool, page_count: PageCount) -> Int {
+pub fn size(version: Version, frame_count: FrameCount, page_count: PageCount) -> Int {
   header_size
     + checksum_size
-    + bitmap_count(has_off_limits) * (bitmap_size(frame_count) + checksum_size)
+    + version.bitmap_count * (bitmap_size(frame_count) + checksum_size)
     + page_count * (page_size + checksum_size)
+    + if version.has_digest { digest_size } else { 0 }
 }
 
 fn next_digest(digest: u64, section: [u8]) -> u64 {
@@ -57,7 +62,7 @@ fn next_digest(digest: u64, section: [u8]) -> u64 {
 }
 
 // A whole image. Only claims can read the bytes.
-pub type Written { pub readonly bytes: ProofOnly<List<u8>> }
+pub type Written { pub readonly version: Version, pub readonly bytes: ProofOnly<List<u8>> }
 
 // The sections that have been written so far.
 pub type SectionWriter {
@@ -91,7 +96,8 @@ pub fn write<E>(
 
   claim before fetch(frame, _) { layout.saved.has(frame) }
 
-  var written = write_start(layout, add), next = 0
+  version = version_for(layout)
+  var written = write_start(version, layout, add), next = 0
   while layout.saved.first_from(next) is some(frame) {
     spec page_count = count_below(layout.saved, next)
 
@@ -116,15 +122,15 @@ pub fn write<E>(
   }
 
   proof count_grows(layout.saved, next, layout.frame_count)
-  whole = written.finish(add)
+  whole = written.finish(version, add)
   spec saved_count = count_below(layout.saved, layout.frame_count)
   proof image_format.growing_keeps_image(written.bytes, whole.bytes, layout, saved_count)
   proof image_format.growing_keeps_digest(written.bytes, whole.bytes, layout, saved_count)
   whole
 }
 
-fn write_start<E>(layout: Layout, add: fn([u8]) fails E) -> SectionWriter {
-  proved require layout.is_sound()
+fn write_start<E>(version: Version, layout: Layout, add: fn([u8]) fails E) -> SectionWriter {
+  proved require layout.is_sound() and version == version_for(layout)
   claim if succeeds {
     starts_image(result.bytes, layout, 0) and result.bytes.size == offset_after(layout, 0)
   }
@@ -133,9 +139,11 @@ fn write_start<E>(layout: Layout, add: fn([u8]) fails E) -> SectionWriter {
     needs_digest(result.bytes) and result.digest == digest_after(result.bytes, layout, 0)
   }
 
-  version = if layout.off_limits is none { "3" } else { "4" }
   var written = SectionWriter {}
-  written.add_section(concat([magic_prefix, version, u64(layout.frame_count).le_bytes()]), add)
+  written.add_section(
+    concat([magic_prefix, [version.digit], u64(layout.frame_count).le_bytes()]),
+    add,
+  )
   spec header = written.bytes
   written.add_bitmap(layout.frame_count, layout.saved, proof_only(0), add)
   if layout.off_limits is some(off_limits) {
@@ -144,10 +152,7 @@ fn write_start<E>(layout: Layout, add: fn([u8]) fails E) -> SectionWriter {
   }
 
   proof image_format.growing_keeps_header(
-    header,
-    written.bytes,
-    layout.frame_count,
-    layout.off_limits is not none,
+    header, written.bytes, layout.frame_count, version.bitmap_count,
   )
   written
 }
@@ -211,21 +216,25 @@ fn SectionWriter.add_section<E>(edit self, section: [u8], add: fn([u8]) fails E)
   }
 }
 
-fn SectionWriter.finish<E>(self, add: fn([u8]) fails E) -> Written {
+fn SectionWriter.finish<E>(self, version: Version, add: fn([u8]) fails E) -> Written {
   claim if succeeds { result.bytes == @bytes + @digest.le_bytes() }
 
   add(@digest.le_bytes())
-  Written { bytes: proof_only(@bytes + @digest.le_bytes()) }
+  Written { version, bytes: proof_only(@bytes + @digest.le_bytes()) }
 }
 
 // This is only here for its claim, that the bytes on record are the ones that `add` really gets.
-pub fn records_what_it_adds(before: SectionWriter, section: [u8]) -> ProofOnly<Bool> {
+pub fn records_what_it_adds(
+  before: SectionWriter,
+  section: [u8],
+  version: Version,
+) -> ProofOnly<Bool> {
   claim result
 
   var written = copy before, added = List<u8>()
   written.add_section(section, piece => added.extend(piece))
   var ending = List<u8>()
-  whole = written.finish(piece => ending.extend(piece))
+  whole = written.finish(version, piece => ending.extend(piece))
   proof_only(written.bytes == before.bytes + added and whole.bytes == written.bytes + ending)
 }
 
@@ -274,7 +283,9 @@ pub fn open(path: Path) -> Image {
 
   handle = regular_file.open(path)
   file_size = handle.size()
-  var sections = SectionReader { input: handle.into_reader() }
+  var input = handle.into_reader()
+  version = peek_version(edit input)
+  var sections = SectionReader { input, version }
   layout = sections.read_layout(file_size)
   prove every file: List<u8> {
     if io.holds(path.display(), file) and is_undamaged(file) { is_image(file, layout) }
@@ -283,14 +294,30 @@ pub fn open(path: Path) -> Image {
   }
 
   page_count = bitmaps.count(layout.saved, layout.frame_count)
-  var expected_size = sections_size(layout.frame_count, layout.off_limits is not none, page_count)
-  if sections.digest is not none { expected_size += digest_size }
+  expected_size = size(version, layout.frame_count, page_count)
   if file_size < expected_size { fail Damage.too_short }
   if file_size > expected_size { fail Damage.too_long }
 
   var image = Image { layout, checksum_before_pages: sections.checksum, sections }
   image.check_digest_at_end()
   image
+}
+
+// The version is needed before the header is read, since it says whether that goes into a digest.
+fn peek_version(edit input: io.Reader) -> Version {
+  proved require input.position() == 0 and input.end == system.no_limit
+  claim input.name == old input.name and input.position() == 0 and input.end == system.no_limit
+  claim every file: List<u8> {
+    if succeeds and io.holds(input.name, file) { has_magic(file, result.digit) }
+  }
+
+  claim every file: List<u8> {
+    if io.holds(input.name, file) and is_undamaged(file) { never fails Damage }
+  }
+
+  _ = input.fill(magic_size)
+  digit = input.buffered().strip_prefix(magic_prefix)?.first() else fail Damage.not_an_image
+  Version.all.first_where(version => version.digit == digit) else fail Damage.not_an_image
 }
 
 fn decode_bitmap(bitmap: [u8]) -> BitSet {
@@ -356,8 +383,8 @@ pub fn Image.matches(self, page_in: fn(Frame) -> Page) -> Bool {
   checksum == @sections.checksum
 }
 
-// `digest` is none for an image that has none.
-unique type SectionReader { input: io.Reader, checksum: u32 = 0, digest: u64? = none }
+// `digest` is only worked out if the version has one.
+unique type SectionReader { input: io.Reader, version: Version, checksum: u32 = 0, digest: u64 = 0 }
   claim @input.end == system.no_limit
 
 // True if the checksum so far is the one that the file has just before the next section.
@@ -366,22 +393,23 @@ spec fn SectionReader.follows(self, file: [u8]) -> Bool {
 }
 
 spec fn SectionReader.has_digest(self, file: [u8], digest: u64) -> Bool {
-  @digest == if needs_digest(file) { digest } else { none }
+  @version.has_digest == needs_digest(file) and if @version.has_digest { @digest == digest }
 }
 
 spec fn SectionReader.has_digested(self, before: SectionReader, section: [u8]) -> Bool {
-  @digest == if before.digest is some(digest) { digest_with(digest, section) } else { none }
+  @version == before.version
+    and if @version.has_digest { @digest == digest_with(before.digest, section) }
 }
 
 fn SectionReader.read_layout(edit self, file_size: Int) -> Layout {
-  proved require @input.position() == 0 and @checksum == 0
+  proved require @input.position() == 0 and @checksum == 0 and @digest == 0
   claim @input.name == old @input.name
   claim if succeeds {
     result.is_sound() and @input.position() == offset_after(result, 0)
   }
 
   claim every file: List<u8> {
-    if succeeds and io.holds(@input.name, file) {
+    if succeeds and io.holds(@input.name, file) and has_magic(file, @version.digit) {
       starts_image(file, result, 0)
         and @follows(file)
         and @has_digest(file, digest_after(file, result, 0))
@@ -390,7 +418,10 @@ fn SectionReader.read_layout(edit self, file_size: Int) -> Layout {
 
   claim every file: List<u8> {
     every layout: Layout {
-      if io.holds(@input.name, file) and file.size == file_size and is_image(file, layout) {
+      if io.holds(@input.name, file)
+          and has_magic(file, @version.digit)
+          and file.size == file_size
+          and is_image(file, layout) {
         never fails Damage
       }
     }
@@ -398,13 +429,12 @@ fn SectionReader.read_layout(edit self, file_size: Int) -> Layout {
 
   claim never panics
 
-  header = @read_header()
-  frame_count = header.frame_count
+  frame_count = @read_header()
 
   // This stops a small file from asking for a huge bitmap.
   if file_size < bitmap_size(frame_count) { fail Damage.too_short }
   saved = @read_bitmap(frame_count)
-  if not header.has_off_limits { return Layout { frame_count, saved } }
+  if @version.bitmap_count == 1 { return Layout { frame_count, saved } }
 
   reserved = @read_bitmap(frame_count)
   holes = @read_bitmap(frame_count)
@@ -415,39 +445,31 @@ fn SectionReader.read_layout(edit self, file_size: Int) -> Layout {
   Layout { frame_count, saved, off_limits: OffLimits { reserved, holes } }
 }
 
-data Header { frame_count: FrameCount, has_off_limits: Bool }
-
-fn SectionReader.read_header(edit self) -> Header {
-  proved require @input.position() == 0 and @checksum == 0
+fn SectionReader.read_header(edit self) -> FrameCount {
+  proved require @input.position() == 0 and @checksum == 0 and @digest == 0
   claim @input.name == old @input.name
   claim if succeeds { @input.position() == header_size + checksum_size }
   claim every file: List<u8> {
-    if succeeds and io.holds(@input.name, file) {
-      has_header(file, result.frame_count, result.has_off_limits)
+    if succeeds and io.holds(@input.name, file) and has_magic(file, @version.digit) {
+      has_header(file, result, @version.bitmap_count)
         and @follows(file)
-        and @has_digest(file, digest_of_start(file, result.frame_count, 0))
+        and @has_digest(file, digest_of_start(file, result, 0))
     }
   }
 
   claim every file: List<u8> {
     every frame_count: FrameCount {
-      every has_off_limits: Bool {
-        if io.holds(@input.name, file) and has_header(file, frame_count, has_off_limits) {
+      every bitmap_count: Int {
+        if io.holds(@input.name, file) and has_header(file, frame_count, bitmap_count) {
           never fails Damage
         }
       }
     }
   }
 
-  _ = @input.fill(magic_size)
-  version = @input.buffered().strip_prefix(magic_prefix)?.first() else fail Damage.not_an_image
-  if version is not '1'..='4' { fail Damage.not_an_image }
-  @digest = if version is '3' | '4' { 0 } else { none }
-
   var header = [u8(0); header_size]
   @read(edit header, :bad_header)
-  frame_count = FrameCount.of(header.load_le64(magic_size)) else fail Damage.bad_header
-  Header { frame_count, has_off_limits: version is '2' | '4' }
+  FrameCount.of(header.load_le64(magic_size)) else fail Damage.bad_header
 }
 
 fn SectionReader.read_bitmap(edit self, frame_count: FrameCount) -> BitSet {
@@ -515,12 +537,12 @@ fn SectionReader.read(edit self, edit section: [u8], damage: Damage) {
   section.copy_from(@input.buffered()[..section.size])
   @checksum = crc.crc32c(@checksum, section)
   if @input.buffered().load_le32(section.size) != @checksum { fail damage }
-  if @digest is some(digest) { @digest = next_digest(digest, section) }
+  if @version.has_digest { @digest = next_digest(@digest, section) }
   @input.skip(section.size + checksum_size)
 }
 
 fn SectionReader.check_digest(edit self) {
-  digest = @digest else return
+  if not @version.has_digest { return }
   if @input.fill(digest_size) < digest_size { fail Damage.too_short }
-  if @input.buffered().load_le64(0) != digest { fail Damage.bad_digest }
+  if @input.buffered().load_le64(0) != @digest { fail Damage.bad_digest }
 }

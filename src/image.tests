@@ -37,13 +37,15 @@ fn forged(release: Release, frame_count: u64, words: [u64]) -> List<u8> {
     :current => if words.size == 1 { "HIBSHUF3" } else { "HIBSHUF4" }
   }
 
-  var bytes = List<u8>(), written = SectionWriter {}
-  written.add_section(concat([magic, frame_count.le_bytes()]), piece => bytes.extend(piece))
-  for word in words {
-    written.add_section(word.le_bytes(), piece => bytes.extend(piece))
+  header = concat([magic, frame_count.le_bytes()])
+  var bytes = List<u8>(), checksum = u32(0), digest = u64(0)
+  for section in [header] + words.map(word => concat([word.le_bytes()])) {
+    checksum = crc.crc32c(checksum, section)
+    digest = siphash.siphash13([0; 16], digest, section)
+    bytes.extend(section + checksum.le_bytes())
   }
 
-  if release is :current { _ = written.finish(piece => bytes.extend(piece)) }
+  if release is :current { bytes.extend(digest.le_bytes()) }
   bytes
 }
 
@@ -161,6 +163,7 @@ test "a wrong size is found before any page is read" {
 
 test "impossible numbers are refused even with right checksums" {
   release = each(Release.all)
+  expect is_accepted(forged(release, 10, [0]))
   expect opened(forged(release, each(0, max_frames + 1, u64.max_value()), [
     0,
   ])) fails Damage.bad_header

@@ -45,12 +45,21 @@ pub spec fn has_section(file: [u8], at: Int, size: Int) -> Bool {
 // True if the header says that the image ends with a digest.
 pub spec fn needs_digest(file: [u8]) -> Bool { file.size >= 8 and file[7] is '3' | '4' }
 
-pub spec fn has_header(file: [u8], frame_count: FrameCount, has_off_limits: Bool) -> Bool {
+pub spec fn has_magic(file: [u8], digit: u8) -> Bool {
+  file.size >= 8 and file[..7] == "HIBSHUF" and file[7] == digit
+}
+
+pub spec fn has_header(file: [u8], frame_count: FrameCount, bitmap_count: Int) -> Bool {
   opaque
-  has_section(file, 0, 16)
-    and file[..7] == "HIBSHUF"
-    and (if has_off_limits { file[7] is '2' | '4' } else { file[7] is '1' | '3' })
-    and file.load_le64(8) == frame_count
+  has_section(file, 0, 16) and file.load_le64(8) == frame_count and match bitmap_count {
+    1 => has_magic(file, '1') or has_magic(file, '3')
+    3 => has_magic(file, '2') or has_magic(file, '4')
+    else => false
+  }
+}
+
+spec fn bitmap_count_of(layout: Layout) -> Int {
+  if layout.off_limits is none { 1 } else { 3 }
 }
 
 pub spec fn has_bitmap(file: [u8], at: Int, frame_count: FrameCount, frames: BitSet) -> Bool {
@@ -98,7 +107,7 @@ pub spec fn offset_after(layout: Layout, page_count: Int) -> Int {
 
 // True if the file starts with a header, bitmaps and this many pages, all with right checksums.
 pub spec fn starts_image(file: [u8], layout: Layout, page_count: Int) -> Bool {
-  has_header(file, layout.frame_count, layout.off_limits is not none)
+  has_header(file, layout.frame_count, bitmap_count_of(layout))
     and has_bitmaps(file, layout)
     and every index in 0..page_count { has_section(file, offset_after(layout, index), 4096) }
 }
@@ -125,7 +134,7 @@ pub spec fn digest_of_start(file: [u8], frame_count: FrameCount, bitmap_count: I
 // The digest of the header, the bitmaps and this many pages.
 pub spec fn digest_after(file: [u8], layout: Layout, page_count: Int) -> u64 {
   if page_count <= 0 {
-    return digest_of_start(file, layout.frame_count, if layout.off_limits is none { 1 } else { 3 })
+    return digest_of_start(file, layout.frame_count, bitmap_count_of(layout))
   }
 
   digest_with(

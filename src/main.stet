@@ -161,12 +161,14 @@ fn save(map_path: Path, dump_path: Path, out: Path) {
   file = regular_file.open(dump_path)
 
   // A change has to be found before the new image replaces the old one.
+  var summary = ""
   output_file.save(out, add => file.fail_if_changed(() => {
     var source = dump.open(file, map.frame_count)
-    _ = hibernate(map, edit source, add)
+    written = hibernate(map, edit source, add)
+    summary = report.of_image(map, written.version)
   }))
 
-  io.write_stdout(report.of_image(map, map.count(:used)))
+  io.write_stdout(summary)
 }
 
 fn restore(image_path: Path, waking: Waking, verbose: Bool, clear: Bool, out: Path?) {

@@ -16,11 +16,11 @@ pub fn of_map(map: MemoryMap) -> Text {
     + row_unless_zero("Holes", map.count(:hole))
 }
 
-pub fn of_image(map: MemoryMap, page_count: PageCount) -> Text {
-  file_size = image.size(map.frame_count, map.has_off_limits(), page_count).with_commas()
-  bitmap_count = image.bitmap_count(map.has_off_limits())
-  bitmaps_size = (bitmap_count * image.bitmap_size(map.frame_count)).with_commas()
-  noun = if bitmap_count == 1 { "bitmap" } else { "bitmaps" }
+pub fn of_image(map: MemoryMap, version: image.Version) -> Text {
+  page_count = map.count(:used)
+  file_size = image.size(version, map.frame_count, page_count).with_commas()
+  bitmaps_size = (version.bitmap_count * image.bitmap_size(map.frame_count)).with_commas()
+  noun = if version.bitmap_count == 1 { "bitmap" } else { "bitmaps" }
   of_map(map)
     + row("Left out", map.count(:reloadable) + map.count(:free) + map.count(:reserved))
     + row("Saved", page_count)

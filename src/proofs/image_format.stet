@@ -10,10 +10,10 @@ pub proof fn growing_keeps_header(
   file: [u8],
   longer: [u8],
   frame_count: FrameCount,
-  has_off_limits: Bool,
+  bitmap_count: Int,
 ) {
-  require file.is_prefix_of(longer), has_header(file, frame_count, has_off_limits)
-  claim has_header(longer, frame_count, has_off_limits)
+  require file.is_prefix_of(longer), has_header(file, frame_count, bitmap_count)
+  claim has_header(longer, frame_count, bitmap_count)
 }
 
 // A digest doesn't depend on the bytes after its sections.
@@ -70,7 +70,7 @@ pub proof fn changed_byte_is_damage(file: [u8], layout: Layout, at: Size, byte: 
   changed = file.with_item_at(at, byte)
   change_spoils_its_section(file, at, byte, 0, 16)
   if at < 20 { return }
-  prove has_header(changed, layout.frame_count, layout.off_limits is not none)
+  prove has_header(changed, layout.frame_count, bitmap_count_of(layout))
 
   if at < offset_after(layout, 0) {
     (second, third) = (bitmap_offset(layout.frame_count, 1), bitmap_offset(layout.frame_count, 2))
