@@ -4,8 +4,9 @@
 import io
 import ./bitmaps
 import ./dump { Dump }
-import ./image { Damage, Image }
 import ./image_format { has_page, is_image, needs_digest }
+import ./image_reader { Damage, Image }
+import ./image_writer { Written }
 import ./layout { Layout }
 import ./memory { Frame, Memory, fetch }
 import ./memory_map { MemoryMap }
@@ -20,7 +21,7 @@ pub spec fn is_image_of(file: [u8], map: MemoryMap, ram: [u8]) -> Bool {
   }
 }
 
-pub fn hibernate(map: MemoryMap, edit source: Dump, add: fn([u8]) fails io.Error) -> image.Written {
+pub fn hibernate(map: MemoryMap, edit source: Dump, add: fn([u8]) fails io.Error) -> Written {
   claim every ram: List<u8> {
     if succeeds and io.holds((old source).file.name, ram) { is_image_of(result.bytes, map, ram) }
   }
@@ -28,7 +29,7 @@ pub fn hibernate(map: MemoryMap, edit source: Dump, add: fn([u8]) fails io.Error
   claim if succeeds { needs_digest(result.bytes) }
 
   layout = map.layout()
-  written = image.write(layout, frame => source.page(frame), add)
+  written = image_writer.write(layout, frame => source.page(frame), add)
   prove every ram: List<u8> {
     if io.holds((old source).file.name, ram) {
       every fetch(frame, _) returned page { dump.page_in(ram, frame) == page }

@@ -1,10 +1,16 @@
+// Tests the writer and the reader together.
+import bitset { BitSet }
 import codec
+import crc
+import io
 import sim
-import siphash
 import system { FakeDisk }
 import tasks
 import xxh
-import ./memory { max_frames }
+import ./image_reader { Damage, Image }
+import ./layout { Layout }
+import ./memory { Frame, Page, max_frames, zero_page }
+import ./off_limits { OffLimits }
 import ./sample_images { Release, bitmap_start, image_bytes, page_start, page_stride }
 
 with Fs, Disk, FileInfo, FileControl = FakeDisk.new()
@@ -17,7 +23,7 @@ fn encoded(frame_count: FrameCount, saved: [Size]) -> List<u8> {
 
 fn opened(bytes: [u8]) -> Image {
   io.save("image", bytes)
-  open("image")
+  image_reader.open("image")
 }
 
 fn pages_in(bytes: [u8]) -> List<Page> {

@@ -3,8 +3,8 @@ import io
 import random
 import ./dump
 import ./hibernation { has_used_pages, hibernate, is_image_of, is_restored, resume }
-import ./image { Image }
 import ./image_format { is_image, is_undamaged }
+import ./image_reader { Damage, Image }
 import ./layout { Layout }
 import ./memory { Memory, Page, PageCount, words_per_page, zero_page }
 import ./memory_map { MemoryMap }
@@ -94,8 +94,7 @@ fn main() -> u8 {
         no_room_code,
         "shuffle: the image can't fit: it needs {room.needed} spare frames, and the laptop has {room.available}",
       )
-      image.Damage(damage) =>
-        io.report(damaged_code, "shuffle: can't use the image: {damage.message}")
+      Damage(damage) => io.report(damaged_code, "shuffle: can't use the image: {damage.message}")
       TakenHomes(taken) => {
         // `io.report` would cut a long list short.
         homes = report.frames_text(taken.homes)
@@ -122,7 +121,7 @@ fn run(command: Command) {
     :save(map, dump_file, options) => save(map.path(), dump_file.path(), options.out.path())
     :plan(image_file, options) => {
       waking = Waking(options.loader, options.reserved)
-      _ = report_and_plan(image.open(image_file.path()), waking, options.verbose)
+      _ = report_and_plan(image_reader.open(image_file.path()), waking, options.verbose)
     }
     :restore(image_file, options) => {
       waking = Waking(options.loader, options.reserved)
@@ -258,7 +257,7 @@ fn wake_from(image_path: Path, waking: Waking, verbose: Bool, clear: Bool) -> Wo
   // An image is refused if it's damaged, and isn't called damaged otherwise.
   claim every file: List<u8> {
     if io.holds(image_path.display(), file) {
-      if is_undamaged(file) { never fails image.Damage } else { fails }
+      if is_undamaged(file) { never fails Damage } else { fails }
     }
   }
 
@@ -276,7 +275,7 @@ fn wake_from(image_path: Path, waking: Waking, verbose: Bool, clear: Bool) -> Wo
 
   claim never uses files except [files.read]
 
-  var source = image.open(image_path)
+  var source = image_reader.open(image_path)
   prove every file: List<u8> {
     if io.holds(image_path.display(), file) and is_undamaged(file) { is_image(file, source.layout) }
   } by {

@@ -1,12 +1,12 @@
 // Images for tests: their bytes, where their sections start, and how earlier releases wrote them.
 import crc
-import ./image
+import ./image_writer
 import ./layout { Layout }
 import ./memory { Frame, Page }
 
 pub fn image_bytes(layout: Layout, page_in: fn(Frame) -> Page) -> List<u8> {
   var bytes = List<u8>()
-  _ = image.write(layout, frame => page_in(frame), piece => bytes.extend(piece))
+  _ = image_writer.write(layout, frame => page_in(frame), piece => bytes.extend(piece))
   bytes
 }
 
