@@ -45,15 +45,16 @@ pub spec fn Image.name(self) -> Str { @sections.input.name }
 // True if the file has the right size, and is undamaged as far as this has read.
 pub spec fn Image.has_checked(self, file: [u8]) -> Bool {
   opaque
-  @has_checked_sections(file) and if @has_no_more_pages() { is_image(file, @layout) }
+  @is_in_step_with(file) and if @has_no_more_pages() { is_image(file, @layout) }
 }
 
-spec fn Image.has_checked_sections(self, file: [u8]) -> Bool {
+// The same, except that the digest so far is only worked out, and not compared with the file's.
+spec fn Image.is_in_step_with(self, file: [u8]) -> Bool {
   page_count = count_below(@layout.saved, @next_frame)
   has_right_size(file, @layout)
     and starts_image(file, @layout, page_count)
     and @sections.follows(file)
-    and @sections.has_digest(file, digest_after(file, @layout, page_count))
+    and @sections.expects_digest(file, digest_after(file, @layout, page_count))
 }
 
 fn Image.has_no_more_pages(self) -> Bool { @layout.saved.first_from(@next_frame) is none }
@@ -151,7 +152,7 @@ fn Image.check_digest_at_end(edit self) {
   claim @name() == (old self).name() and identical(@layout, old @layout)
   claim @next_frame == old @next_frame
   claim every file: List<u8> {
-    if io.holds(@name(), file) and (old self).has_checked_sections(file) {
+    if io.holds(@name(), file) and (old self).is_in_step_with(file) {
       (if succeeds { @has_checked(file) }) and if is_image(file, @layout) { never fails Damage }
     }
   }
@@ -183,11 +184,13 @@ spec fn SectionReader.follows(self, file: [u8]) -> Bool {
   @checksum == checksum_before(file, @input.position())
 }
 
-spec fn SectionReader.has_digest(self, file: [u8], digest: u64) -> Bool {
+// True if this keeps a digest just when the file has one, and it has come to this value.
+spec fn SectionReader.expects_digest(self, file: [u8], digest: u64) -> Bool {
   @version.has_digest == needs_digest(file) and if @version.has_digest { @digest == digest }
 }
 
-spec fn SectionReader.has_digested(self, before: SectionReader, section: [u8]) -> Bool {
+// True if any digest has taken in just this section since `before`.
+spec fn SectionReader.has_hashed(self, before: SectionReader, section: [u8]) -> Bool {
   @version == before.version
     and if @version.has_digest { @digest == digest_with(before.digest, section) }
 }
@@ -203,7 +206,7 @@ fn SectionReader.read_layout(edit self, file_size: Int) -> Layout {
     if succeeds and io.holds(@input.name, file) and has_magic(file, @version.digit) {
       starts_image(file, result, 0)
         and @follows(file)
-        and @has_digest(file, digest_after(file, result, 0))
+        and @expects_digest(file, digest_after(file, result, 0))
     }
   }
 
@@ -244,7 +247,7 @@ fn SectionReader.read_header(edit self) -> FrameCount {
     if succeeds and io.holds(@input.name, file) and has_magic(file, @version.digit) {
       has_header(file, result, @version.bitmap_count)
         and @follows(file)
-        and @has_digest(file, digest_of_start(file, result, 0))
+        and @expects_digest(file, digest_of_start(file, result, 0))
     }
   }
 
@@ -275,20 +278,20 @@ fn SectionReader.read_bitmap(edit self, frame_count: FrameCount) -> BitSet {
     if succeeds and io.holds(@input.name, file) and (old self).follows(file) {
       has_bitmap(file, start, frame_count, result)
         and @follows(file)
-        and @has_digested(old self, section_at(file, start, bitmap_size(frame_count)))
+        and @has_hashed(old self, section_at(file, start, bitmap_size(frame_count)))
     }
   }
 
   // A good bitmap isn't called damaged, and gives just its own frames.
   claim every file: List<u8> {
-    every written: BitSet {
+    every frames: BitSet {
       if io.holds(@input.name, file)
           and (old self).follows(file)
-          and has_bitmap(file, start, frame_count, written)
-          and is_below(written, frame_count) {
+          and has_bitmap(file, start, frame_count, frames)
+          and is_below(frames, frame_count) {
         not fails Damage
           and if succeeds {
-            every frame: Int { result.has(frame) == written.has(frame) }
+            every frame: Int { result.has(frame) == frames.has(frame) }
           }
       }
     }
@@ -306,7 +309,7 @@ fn SectionReader.read(edit self, edit section: [u8], damage: Damage) {
   spec end = start + (old section).size
   claim @input.name == old @input.name
   claim @input.position() == if succeeds { end + checksum_size } else { start }
-  claim if succeeds { @has_digested(old self, section) }
+  claim if succeeds { @has_hashed(old self, section) }
   claim every file: List<u8> {
     if succeeds and io.holds(@input.name, file) and (old self).follows(file) {
       has_section(file, start, section.size) and section == file[start..end] and @follows(file)

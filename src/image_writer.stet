@@ -46,36 +46,36 @@ pub fn write<E>(
   claim before fetch(frame, _) { layout.saved.has(frame) }
 
   version = version_for(layout)
-  var written = write_start(version, layout, add), next = 0
+  var sections = write_start(version, layout, add), next = 0
   while layout.saved.first_from(next) is some(frame) {
     spec page_count = count_below(layout.saved, next)
 
     invariant 0 <= next <= layout.frame_count
-    invariant starts_image(written.bytes, layout, page_count)
-    invariant written.bytes.size == offset_after(layout, page_count)
-    invariant needs_digest(written.bytes)
-    invariant written.digest == digest_after(written.bytes, layout, page_count)
+    invariant starts_image(sections.bytes, layout, page_count)
+    invariant sections.bytes.size == offset_after(layout, page_count)
+    invariant needs_digest(sections.bytes)
+    invariant sections.digest == digest_after(sections.bytes, layout, page_count)
     invariant every done: Frame {
       if done < next and layout.saved.has(done) { fetch(done, _) returned _ }
     }
 
-    invariant every fetch(done, _) returned page { has_page(written.bytes, layout, done, page) }
+    invariant every fetch(done, _) returned page { has_page(sections.bytes, layout, done, page) }
 
-    spec before = written.bytes
+    spec before = sections.bytes
     proof count_grows(layout.saved, next, frame)
     prove count_below(layout.saved, frame + 1) == page_count + 1
-    written.add_section(fetch(frame, read_page), add)
-    proof image_format.growing_keeps_image(before, written.bytes, layout, page_count)
-    proof image_format.growing_keeps_digest(before, written.bytes, layout, page_count)
+    sections.add_section(fetch(frame, read_page), add)
+    proof image_format.growing_keeps_image(before, sections.bytes, layout, page_count)
+    proof image_format.growing_keeps_digest(before, sections.bytes, layout, page_count)
     next = frame + 1
   }
 
   proof count_grows(layout.saved, next, layout.frame_count)
-  whole = written.finish(version, add)
+  written = sections.finish(version, add)
   spec saved_count = count_below(layout.saved, layout.frame_count)
-  proof image_format.growing_keeps_image(written.bytes, whole.bytes, layout, saved_count)
-  proof image_format.growing_keeps_digest(written.bytes, whole.bytes, layout, saved_count)
-  whole
+  proof image_format.growing_keeps_image(sections.bytes, written.bytes, layout, saved_count)
+  proof image_format.growing_keeps_digest(sections.bytes, written.bytes, layout, saved_count)
+  written
 }
 
 // Only earlier releases wrote the versions with no digest.
@@ -93,22 +93,22 @@ fn write_start<E>(version: Version, layout: Layout, add: fn([u8]) fails E) -> Se
     needs_digest(result.bytes) and result.digest == digest_after(result.bytes, layout, 0)
   }
 
-  var written = SectionWriter {}
-  written.add_section(
+  var sections = SectionWriter {}
+  sections.add_section(
     concat([magic_prefix, [version.digit], u64(layout.frame_count).le_bytes()]),
     add,
   )
-  spec header = written.bytes
-  written.add_bitmap(layout.frame_count, layout.saved, proof_only(0), add)
+  spec header = sections.bytes
+  sections.add_bitmap(layout.frame_count, layout.saved, proof_only(0), add)
   if layout.off_limits is some(off_limits) {
-    written.add_bitmap(layout.frame_count, off_limits.reserved, proof_only(1), add)
-    written.add_bitmap(layout.frame_count, off_limits.holes, proof_only(2), add)
+    sections.add_bitmap(layout.frame_count, off_limits.reserved, proof_only(1), add)
+    sections.add_bitmap(layout.frame_count, off_limits.holes, proof_only(2), add)
   }
 
   proof image_format.growing_keeps_header(
-    header, written.bytes, layout.frame_count, version.bitmap_count,
+    header, sections.bytes, layout.frame_count, version.bitmap_count,
   )
-  written
+  sections
 }
 
 // `count` is how many bitmaps have been written already.
@@ -185,9 +185,9 @@ pub fn records_what_it_adds(
 ) -> ProofOnly<Bool> {
   claim result
 
-  var written = copy before, added = List<u8>()
-  written.add_section(section, piece => added.extend(piece))
+  var sections = copy before, added = List<u8>()
+  sections.add_section(section, piece => added.extend(piece))
   var ending = List<u8>()
-  whole = written.finish(version, piece => ending.extend(piece))
-  proof_only(written.bytes == before.bytes + added and whole.bytes == written.bytes + ending)
+  written = sections.finish(version, piece => ending.extend(piece))
+  proof_only(sections.bytes == before.bytes + added and written.bytes == sections.bytes + ending)
 }
