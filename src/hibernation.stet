@@ -11,7 +11,7 @@ import ./layout { Layout }
 import ./memory { Frame, Memory, fetch }
 import ./memory_map { MemoryMap }
 import ./plan { Plan }
-import ./restore
+import ./restoration
 
 // True if the file is an image with the map's layout, and a dump's page for each used frame.
 pub spec fn is_image_of(file: [u8], map: MemoryMap, ram: [u8]) -> Bool {
@@ -68,13 +68,13 @@ pub fn resume(edit source: Image, plan: Plan) -> Memory {
     }
   }
 
-  claim if fails { restore.hand_over never called }
+  claim if fails { restoration.hand_over never called }
   claim never panics
 
-  var memory = restore.wake(plan.laptop)
+  var memory = restoration.wake(plan.laptop)
 
   // allow(slow-guard): checking the order of the pages takes one pass over the bitmap in all.
-  restore.restore(edit memory, plan, frame => source.page(frame))
+  restoration.carry_out(edit memory, plan, frame => source.page(frame))
 
   // No saved page is left unread, so the whole file has been checked.
   prove every fetch(frame, _) returned _ { frame < source.next_frame }

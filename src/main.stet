@@ -13,7 +13,7 @@ import ./plan { Plan }
 import ./ranges { RangeList }
 import ./regular_file
 import ./report
-import ./restore as restoration
+import ./restoration
 import ./waking { Misplaced, TakenHomes, Waking }
 
 const no_room_code = 1
@@ -76,10 +76,10 @@ claim never uses io.open except [regular_file.open]
 // Every command that writes a file tidies up after killed runs.
 claim never uses files except [files.read, output_file.save]
 
-// Once the laptop is awake, its memory only changes under the claims of `restore.restore` and
-// `restore.clear`.
-claim never uses Memory.write except [restoration.wake, restoration.restore]
-claim never uses Memory.copy_page except [restoration.restore]
+// Once the laptop is awake, its memory only changes under the claims of `restoration.carry_out` and
+// `restoration.clear`.
+claim never uses Memory.write except [restoration.wake, restoration.carry_out]
+claim never uses Memory.copy_page except [restoration.carry_out]
 claim never uses Memory.clear except [restoration.clear]
 
 fn main() -> u8 {

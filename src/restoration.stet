@@ -24,7 +24,7 @@ pub fn wake(laptop: Laptop) -> Memory {
 }
 
 // Asks `read_page` for each saved page, lowest home first, and leaves each one in its home.
-pub fn restore<E>(edit memory: Memory, plan: Plan, read_page: fn(Frame) -> Page fails E) {
+pub fn carry_out<E>(edit memory: Memory, plan: Plan, read_page: fn(Frame) -> Page fails E) {
   require memory.frame_count() == plan.laptop.frame_count
 
   // Every saved page is read, and ends up in its original frame with the bytes that were read.

@@ -12,7 +12,7 @@ fn original(frame: Frame) -> Page {
 fn check_restoration(roles: [Role]) -> Bool {
   plan = Plan(laptop_of(roles)) catch _ { return false }
   var memory = wake(plan.laptop)
-  restore(edit memory, plan, original)
+  carry_out(edit memory, plan, original)
   for frame, role in roles {
     if role.is_saved { expect memory.page(frame) == original(frame) }
     if role is :loader { expect memory.page(frame) == loader_page }
@@ -53,7 +53,7 @@ test "the loader is intact if a page can't be read" {
   plan = Plan(laptop_of([Role.blocked, :home, :loader, :blocked] + List.filled(7, Role.safe)))
   bad_frame = each(0, 1, 3)
   var memory = wake(plan.laptop)
-  expect restore(edit memory, plan, frame => {
+  expect carry_out(edit memory, plan, frame => {
     if frame == bad_frame { fail Unreadable {} }
     original(frame)
   }) fails Unreadable {}
