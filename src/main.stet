@@ -2,14 +2,12 @@ import cli
 import io
 import random
 import ./dump
-import ./hibernation { has_used_pages, hibernate, is_image_of, is_restored, resume }
-import ./image_format { is_image, is_undamaged }
-import ./image_reader { Damage, Image }
-import ./layout { Layout }
-import ./memory { Memory, Page, PageCount, words_per_page, zero_page }
-import ./memory_map { MemoryMap }
+import ./hibernation { hibernate, report_and_plan, wake_from }
+import ./image_reader { Damage }
+import ./memory { Memory, Page, words_per_page, zero_page }
+import ./memory_map
 import ./output_file
-import ./plan { Plan }
+import ./plan
 import ./ranges { RangeList }
 import ./regular_file
 import ./report
@@ -84,7 +82,7 @@ claim never uses Memory.clear except [restoration.clear]
 
 fn main() -> u8 {
   // No argument and no file's bytes can fail a guard anywhere in the program.
-  claim never panics except [restored_pages_differ]
+  claim never panics except [hibernation.restored_pages_differ]
 
   // A second --loader mustn't replace the first, whose frames would then be taken for spare ones.
   command = cli.read<Command>("shuffle", reject_repeats: true) catch e { return cli.report(e) }
@@ -199,143 +197,6 @@ fn restore(image_path: Path, waking: Waking, verbose: Bool, clear: Bool, out: Pa
   }
 
   io.write_stdout(report.of_success(woken.cleared))
-}
-
-// `cleared` is none without --clear.
-data Woken { memory: Memory, cleared: PageCount? }
-
-fn wake_from(image_path: Path, waking: Waking, verbose: Bool, clear: Bool) -> Woken {
-  // Every page that was saved is in its original frame, with its original bytes.
-  claim every file: List<u8> {
-    every map: MemoryMap {
-      every ram: List<u8> {
-        if succeeds and io.holds(image_path.display(), file) and is_image_of(file, map, ram) {
-          has_used_pages(result.memory, map, ram)
-        }
-      }
-    }
-  }
-
-  // The frames that are kept clear are the map's reserved frames and holes, and those
-  // of --reserved.
-  claim every file: List<u8> {
-    every map: MemoryMap {
-      if succeeds and io.holds(image_path.display(), file) and is_image(file, map.layout()) {
-        waking.is_shown_in(result.memory, map.layout())
-      }
-    }
-  }
-
-  // With --clear, every other frame holds zeros, and is counted.
-  claim every file: List<u8> {
-    every map: MemoryMap {
-      if succeeds
-          and clear
-          and io.holds(image_path.display(), file)
-          and is_image(file, map.layout()) {
-        waking.is_cleared_in(result.memory, map.layout())
-      }
-    }
-  }
-
-  claim if succeeds and clear {
-    last report_and_plan returned planned
-      and result.cleared is some(count)
-      and count == restoration.left_over_count(planned.laptop)
-  }
-
-  // So nothing is left of the loader, the waiting pages or the final copy.
-  claim if succeeds and clear {
-    last report_and_plan returned planned and restoration.has_no_trace(result.memory, planned)
-  }
-
-  // Nothing is cleared without --clear, for a refused image, or before the pages are home.
-  claim if succeeds and not clear { result.cleared is none }
-  claim if fails { restoration.clear never called }
-  claim before restoration.clear(_, _) { clear and resume returned _ }
-
-  // An image is refused if it's damaged, and isn't called damaged otherwise.
-  claim every file: List<u8> {
-    if io.holds(image_path.display(), file) {
-      if is_undamaged(file) { never fails Damage } else { fails }
-    }
-  }
-
-  // Taken homes and lack of room are found before restoration starts, and any refusal comes before
-  // the final copy.
-  claim if fails Misplaced(_) or fails TakenHomes(_) { resume never called }
-  claim if fails plan.NoRoom(refusal) { Plan.new failed refusal and resume never called }
-  claim if fails { restoration.hand_over never called }
-
-  // The plan that's carried out is the one that was reported, for the ranges that were given.
-  claim before report_and_plan(_, given, _) { given == waking }
-  claim before resume(_, planned) {
-    last report_and_plan returned reported and identical(reported, planned)
-  }
-
-  claim never uses files except [files.read]
-
-  var source = image_reader.open(image_path)
-  prove every file: List<u8> {
-    if io.holds(image_path.display(), file) and is_undamaged(file) { is_image(file, source.layout) }
-  } by {
-    image_format.bitmap_is_unambiguous(file, source.layout)
-  }
-
-  planned = report_and_plan(source, waking, verbose)
-  var memory = resume(edit source, planned)
-  cleared = if clear { restoration.clear(edit memory, planned.laptop) } else { none }
-
-  // Clearing has left the saved pages alone.
-  prove every file: List<u8> {
-    if io.holds(image_path.display(), file) { is_restored(memory, file, source.layout) }
-  }
-
-  // A file has only one layout, so the frames that were cleared are those that its map left out.
-  prove every file: List<u8> {
-    every layout: Layout {
-      if clear and io.holds(image_path.display(), file) and is_image(file, layout) {
-        waking.is_cleared_in(memory, layout)
-      }
-    }
-  } by {
-    image_format.bitmaps_agree(file, source.layout, layout)
-  }
-
-  if not source.matches(frame => memory.page(frame)) { restored_pages_differ() }
-  Woken { memory, cleared }
-}
-
-fn restored_pages_differ() -> never { panic("the restored pages differ from the image's") }
-
-// The report comes first, so that a refusal shows where the memory would have gone.
-fn report_and_plan(source: Image, waking: Waking, verbose: Bool) -> Plan {
-  claim before Plan.new(laptop) {
-    any io.write_stdout(text) returned _ { report.shows_cost(text, laptop) }
-  }
-
-  claim before Plan.new(laptop) { waking.gives(laptop, source.layout) }
-  claim if succeeds { waking.gives(result.laptop, source.layout) }
-
-  // Misplaced ranges are refused first, and then taken homes. Neither gets a report or a plan.
-  claim (fails Misplaced(_)) == waking.is_misplaced(source.layout)
-  claim (fails TakenHomes(_))
-    == (not waking.is_misplaced(source.layout) and waking.takes_a_home(source.layout))
-  claim if fails Misplaced(_) or fails TakenHomes(_) {
-    io.write_stdout never called and Plan.new never called
-  }
-
-  // Only the planner says that there's no room.
-  claim if fails plan.NoRoom(refusal) { Plan.new failed refusal }
-
-  laptop = waking.laptop(source.layout)
-  io.write_stdout(report.of_cost(laptop))
-  planned = Plan(laptop)
-  if verbose and planned.final_copy is some(final_copy) {
-    io.write_stdout(report.of_frames(final_copy))
-  }
-
-  planned
 }
 
 fn refuse_overwrite(input: Path, out: Path) {
