@@ -124,12 +124,6 @@ pub fn wake_from(image_path: Path, waking: Waking, verbose: Bool, clear: Bool) -
   claim never uses files except [files.read]
 
   var source = image_reader.open(image_path)
-  prove every file: List<u8> {
-    if io.holds(image_path.display(), file) and is_undamaged(file) { is_image(file, source.layout) }
-  } by {
-    image_format.bitmap_is_unambiguous(file, source.layout)
-  }
-
   planned = report_and_plan(source, waking, verbose)
   var memory = resume(edit source, planned)
   cleared = if clear { restoration.clear(edit memory, planned.laptop) } else { none }

@@ -65,9 +65,15 @@ pub fn open(path: Path) -> Image {
     if succeeds and io.holds(path.display(), file) { result.has_checked(file) }
   }
 
-  // A good image isn't called damaged.
+  // A good image isn't called damaged, and has the layout that was read.
   claim every file: List<u8> {
     if io.holds(path.display(), file) and is_undamaged(file) { never fails Damage }
+  }
+
+  claim every file: List<u8> {
+    if succeeds and io.holds(path.display(), file) and is_undamaged(file) {
+      is_image(file, result.layout)
+    }
   }
 
   claim never panics
