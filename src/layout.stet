@@ -4,7 +4,7 @@ import ./bitmaps { is_below }
 import ./memory { FrameCount }
 import ./off_limits { OffLimits }
 
-// `off_limits` is none if the image has no bitmaps for it.
+// `off_limits` is none if the image has one bitmap. Otherwise it has the other two, even if empty.
 pub data Layout { frame_count: FrameCount, saved: BitSet, off_limits: OffLimits? = none }
 
 pub spec fn Layout.is_reserved(self, frame: Int) -> Bool {

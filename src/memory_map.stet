@@ -8,13 +8,12 @@ import ./memory { FrameCount, PageCount }
 import ./off_limits { OffLimits }
 import ./ranges { FrameRange, bitmap_of, parse_range }
 
-pub table Kind | is_saved: Bool {
-  used         | true
-  reloadable   | false  // A clean copy of something on disk, which can be read again.
-  free         | false
-  reserved     | false  // The firmware's.
-  hole         | false  // No memory at all.
-}
+pub type Kind =
+  | used
+  | reloadable  // A clean copy of something on disk, which can be read again.
+  | free
+  | reserved  // The firmware's.
+  | hole      // No memory at all.
 
 pub data Region { frames: FrameRange, kind: Kind }
 
@@ -141,26 +140,6 @@ spec fn MemoryMap.count_below(self, kind: Kind, end: Int) -> Int {
   range_list(0, end).count(frame => @lists(frame, kind))
 }
 
-// Returns the frames that belong in an image.
-pub fn MemoryMap.saved(self) -> BitSet {
-  claim every frame: Int { result.has(frame) == @lists(frame, :used) }
-
-  // A frame is left out exactly when the laptop can do without it, or it's off limits.
-  claim every frame in 0..@frame_count {
-    result.has(frame)
-      != (@lists(frame, :free)
-        or @lists(frame, :reloadable)
-        or @lists(frame, :reserved)
-        or @lists(frame, :hole))
-  }
-
-  bitmap_of(@regions.filter(region => region.kind.is_saved).map(region => region.frames))
-}
-
-pub fn MemoryMap.has_off_limits(self) -> Bool {
-  @regions.any(region => region.kind is :reserved | :hole)
-}
-
 pub fn MemoryMap.layout(self) -> Layout {
   claim result.frame_count == @frame_count and result.is_sound()
   claim every frame: Int {
@@ -169,12 +148,21 @@ pub fn MemoryMap.layout(self) -> Layout {
       and result.is_hole(frame) == @lists(frame, :hole)
   }
 
+  // A frame is left out exactly when the laptop can do without it, or it's off limits.
+  claim every frame in 0..@frame_count {
+    result.saved.has(frame)
+      != (@lists(frame, :free)
+        or @lists(frame, :reloadable)
+        or @lists(frame, :reserved)
+        or @lists(frame, :hole))
+  }
+
   // A map that has neither kind gives an image with one bitmap.
   claim (result.off_limits is none)
     == every region in @regions { region.kind != :reserved and region.kind != :hole }
 
-  var layout = Layout { frame_count: @frame_count, saved: @saved() }
-  if @has_off_limits() {
+  var layout = Layout { frame_count: @frame_count, saved: @frames_of(:used) }
+  if @regions.any(region => region.kind is :reserved | :hole) {
     layout.off_limits = OffLimits { reserved: @frames_of(:reserved), holes: @frames_of(:hole) }
   }
 

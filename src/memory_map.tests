@@ -1,6 +1,6 @@
 test "only used frames are saved" {
   map = parse("# a laptop\n0-1 used\n\n2 free  # a gap\r\n3-0x5\treloadable\n6 used")
-  expect map.frame_count == 7 and map.saved().list() == [0, 1, 6]
+  expect map.frame_count == 7 and map.layout().saved.list() == [0, 1, 6]
   expect map.count(:used) == 3 and map.count(:reloadable) == 3 and map.count(:free) == 1
 }
 
@@ -17,7 +17,7 @@ test "matches a list of each frame's kind" (first: Kind, runs: List<(Kind, u8)>)
   }
 
   map = parse(text)
-  saved = map.saved()
+  saved = map.layout().saved
   expect map.frame_count == kinds.size and saved.count() == kinds.count(kind => kind is :used)
   for frame, kind in kinds { expect saved.has(frame) == (kind is :used) }
 
