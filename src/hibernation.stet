@@ -89,7 +89,7 @@ pub fn wake_from(image_path: Path, waking: Waking, verbose: Bool, clear: Bool) -
   claim if succeeds and clear {
     last report_and_plan returned planned
       and result.cleared is some(count)
-      and count == restoration.left_over_count(planned.laptop)
+      and count == restoration.clearable_count(planned.laptop)
   }
 
   // So nothing is left of the loader, the waiting pages or the final copy.
@@ -141,7 +141,7 @@ pub fn wake_from(image_path: Path, waking: Waking, verbose: Bool, clear: Bool) -
       }
     }
   } by {
-    image_format.bitmaps_agree(file, source.layout, layout)
+    image_format.layouts_agree(file, source.layout, layout)
   }
 
   if not source.matches(frame => memory.page(frame)) { restored_pages_differ() }
@@ -253,5 +253,5 @@ pub proof fn round_trip(ram: [u8], map: MemoryMap, file: [u8], layout: Layout, m
   about is_image_of(file, map, ram), is_restored(memory, file, layout)
   claim has_used_pages(memory, map, ram)
 
-  image_format.bitmaps_agree(file, layout, map.layout())
+  image_format.layouts_agree(file, layout, map.layout())
 }

@@ -88,7 +88,7 @@ pub fn open(path: Path) -> Image {
   prove every file: List<u8> {
     if io.holds(path.display(), file) and is_undamaged(file) { is_image(file, layout) }
   } by {
-    image_format.bitmap_is_unambiguous(file, layout)
+    image_format.layout_is_unambiguous(file, layout)
   }
 
   page_count = bitmaps.count(layout.saved, layout.frame_count)

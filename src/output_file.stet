@@ -32,6 +32,8 @@ fn remove_leftovers(path: Path) {
 }
 
 // Those are .NAME.HASH.saving~, .NAME.HASH-2.saving~ and so on, where a long NAME is cut short.
+// `io.save_with` hashes NAME with its ASCII letters in lower case. This has to do the same, or it
+// would miss the leftovers of any name with a capital.
 fn is_hidden_file_of(name: [u8], target: FileName) -> Bool {
   stem = name.strip_suffix(".saving~") else return false
   (start, some(tag)) = stem.cut_last('.') else return false

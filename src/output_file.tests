@@ -2,7 +2,10 @@ import system { FakeDisk }
 
 with Fs, Disk, FileInfo, FileControl = FakeDisk.new()
 
-fn leftover(number: Int) -> Text { ".out.19f79b1921bbcfff-{number}.saving~" }
+// This is the 64-bit FNV-1a hash of "out", which is in the names of that file's hidden files.
+pub const hash_of_out = "19f79b1921bbcfff"
+
+pub fn leftover(number: Int) -> Text { ".out.{hash_of_out}-{number}.saving~" }
 
 test "a leftover that can't be removed stops neither the save nor the removal of the rest" {
   for number in [2, 3, 4] { Fs.files[leftover(number)] = [] }

@@ -67,7 +67,7 @@ test "the frames that are listed read back as the plan" (runs: List<Run>, scatte
   expect frames_in(value_of(report, "Copy list:")) == planned.list
 }
 
-test "the Cleared row is shown even if it's zero" {
+test "a count of zero would get a Cleared row too, though no run gives one" {
   expect of_success(0)
     == "Cleared                             0 pages       0 KiB\n" + of_success(none)
 }

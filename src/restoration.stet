@@ -130,12 +130,12 @@ fn hand_over(edit memory: Memory, plan: Plan) {
 }
 
 // True if the frame is no page's home, and the loader or the final copy could have used it.
-pub spec fn is_left_over(laptop: Laptop, frame: Int) -> Bool {
+pub spec fn is_clearable(laptop: Laptop, frame: Int) -> Bool {
   laptop.is_safe(frame) or (laptop.loader.has(frame) and not laptop.saved.has(frame))
 }
 
-pub spec fn left_over_count(laptop: Laptop) -> Int {
-  range_list(0, laptop.frame_count).count(frame => is_left_over(laptop, frame))
+pub spec fn clearable_count(laptop: Laptop) -> Int {
+  range_list(0, laptop.frame_count).count(frame => is_clearable(laptop, frame))
 }
 
 // True if there are only zeros where the waiting pages and the final copy's code, tables and list
@@ -160,10 +160,10 @@ pub fn clear(edit memory: Memory, laptop: Laptop) -> PageCount {
   require memory.frame_count() == laptop.frame_count
   claim memory.frame_count() == laptop.frame_count
   claim every frame: Frame {
-    memory.at(frame) == if is_left_over(laptop, frame) { zero_page } else { (old memory).at(frame) }
+    memory.at(frame) == if is_clearable(laptop, frame) { zero_page } else { (old memory).at(frame) }
   }
 
-  claim result == left_over_count(laptop)
+  claim result == clearable_count(laptop)
   claim if (old memory).shows(laptop.off_limits) { memory.shows(laptop.off_limits) }
   claim before Memory.clear(_, frame) { not laptop.off_limits.has(frame) }
   claim never panics
@@ -171,10 +171,10 @@ pub fn clear(edit memory: Memory, laptop: Laptop) -> PageCount {
   var cleared = 0
   for frame in 0..laptop.frame_count {
     invariant memory.frame_count() == laptop.frame_count
-    invariant cleared == range_list(0, frame).count(done => is_left_over(laptop, done))
+    invariant cleared == range_list(0, frame).count(done => is_clearable(laptop, done))
     invariant every other: Frame {
       memory.at(other)
-        == if other < frame and is_left_over(laptop, other) {
+        == if other < frame and is_clearable(laptop, other) {
           zero_page
         } else {
           (old memory).at(other)

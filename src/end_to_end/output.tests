@@ -3,6 +3,7 @@ import io
 import sim
 import server/scenarios { check_all_or_nothing, check_concurrent, run_command, write_file }
 import ../main { bytes_of, with_image }
+import ../output_file { hash_of_out, leftover }
 
 test "whatever fails, the image is the old one or the new one" with scenarios {
   with_image(() => {
@@ -37,12 +38,10 @@ test "wherever a run is killed beside another, the next leaves no hidden file" w
   })
 }
 
-const leftover = ".out.19f79b1921bbcfff-2.saving~"
-
 test "removing leftovers never disturbs a run that's still writing" with scenarios {
   command = each(writing_commands)
   with_image(() => {
-    write_file(leftover, "pages")
+    write_file(leftover(2), "pages")
     check_concurrent("{command} -o out", "fill map --seed 2 -o out")
   })
 }
@@ -50,7 +49,7 @@ test "removing leftovers never disturbs a run that's still writing" with scenari
 test "a run that takes a leftover's name while it's being removed isn't disturbed" with scenarios {
   operation = each(1..=40)
   with_image(() => {
-    write_file(leftover, "pages")
+    write_file(leftover(2), "pages")
     (paused, saved) = sim.pause_at_file_operation(
       operation,
       1s,
@@ -74,12 +73,12 @@ test "a file that only looks like a leftover is kept" with scenarios {
     ".out.saving~",
     ".out.notes.saving~",
     ".out.0123456789abcdef.saving~",
-    ".out.19f79b1921bbcfff-copy.saving~",
-    ".out.old.19f79b1921bbcfff.saving~",
-    "out.19f79b1921bbcfff.saving~",
-    "{leftover}.kept",
-    "{leftover}/notes",
-    "below/{leftover}",
+    ".out.{hash_of_out}-copy.saving~",
+    ".out.old.{hash_of_out}.saving~",
+    "out.{hash_of_out}.saving~",
+    "{leftover(2)}.kept",
+    "{leftover(2)}/notes",
+    "below/{leftover(2)}",
   ]
   with_image(() => {
     for name in lookalikes { write_file(name, "mine") }

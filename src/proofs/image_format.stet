@@ -38,19 +38,20 @@ pub proof fn growing_keeps_digest_of_start(
   }
 }
 
-// A header and a bitmap can only be read in one way, so an undamaged file goes on as they say.
-pub proof fn bitmap_is_unambiguous(file: [u8], layout: Layout) {
+// A header and its one or three bitmaps can only be read as one layout, so an undamaged file goes
+// on as that says.
+pub proof fn layout_is_unambiguous(file: [u8], layout: Layout) {
   require is_undamaged(file), starts_image(file, layout, 0)
   claim is_image(file, layout)
 
   prove every other: Layout {
     if is_image(file, other) { is_image(file, layout) }
   } by {
-    bitmaps_agree(file, layout, other)
+    layouts_agree(file, layout, other)
   }
 }
 
-pub proof fn bitmaps_agree(file: [u8], layout: Layout, other: Layout) {
+pub proof fn layouts_agree(file: [u8], layout: Layout, other: Layout) {
   require starts_image(file, layout, 0), starts_image(file, other, 0)
   claim layout.frame_count == other.frame_count
   claim every frame: Int { layout.saved.has(frame) == other.saved.has(frame) }
@@ -86,7 +87,7 @@ pub proof fn changed_byte_is_damage(file: [u8], layout: Layout, at: Size, byte: 
     change_spoils_the_digest(file, layout, at, byte)
   }
 
-  if is_undamaged(changed) { bitmap_is_unambiguous(changed, layout) }
+  if is_undamaged(changed) { layout_is_unambiguous(changed, layout) }
 }
 
 proof fn change_spoils_the_digest(file: [u8], layout: Layout, at: Int, byte: u8) {
@@ -120,5 +121,5 @@ pub proof fn changed_size_is_damage(file: [u8], layout: Layout, longer: [u8]) {
   require is_image(file, layout), file.is_prefix_of(longer), file.size < longer.size
   claim not is_undamaged(longer)
 
-  if is_undamaged(longer) { bitmap_is_unambiguous(longer, layout) }
+  if is_undamaged(longer) { layout_is_unambiguous(longer, layout) }
 }
