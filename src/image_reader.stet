@@ -290,14 +290,14 @@ fn SectionReader.read_bitmap(edit self, frame_count: FrameCount) -> BitSet {
 
   // A good bitmap isn't called damaged, and gives just its own frames.
   claim every file: List<u8> {
-    every frames: BitSet {
+    every stored: BitSet {
       if io.holds(@input.name, file)
           and (old self).follows(file)
-          and has_bitmap(file, start, frame_count, frames)
-          and is_below(frames, frame_count) {
+          and has_bitmap(file, start, frame_count, stored)
+          and is_below(stored, frame_count) {
         not fails Damage
           and if succeeds {
-            every frame: Int { result.has(frame) == frames.has(frame) }
+            every frame: Int { result.has(frame) == stored.has(frame) }
           }
       }
     }
